@@ -1,0 +1,154 @@
+// Finds a string's pitch and stiffness among the peaks of one strike.
+//
+// A rig doesn't say which peak is which partial. Some partials are missing, and some peaks are
+// strays, which would drag a plain least-squares fit. So each pair of peaks that could be two low
+// partials proposes a string, and the proposal that explains the most peaks wins.
+import ./keyboard { Note }
+import ./overtones { Cents, Coefficient, Pitch, Stiffness, Tone, cents_between }
+
+const highest_partial = 32
+const refinements = 3
+
+pub type Hertz = F64 where 1.0 <= it <= 100_000.0
+
+pub data Measurement { tone: Tone, partials: Size }
+
+// What to expect in one part of the keyboard. A measurement needs `needed` of the lowest `window`
+// partials, which is over half, so that the note an octave above can't supply them. It's also at
+// least three, since two peaks can be fitted exactly.
+//
+// A peak that's further than `tolerance_cents` from every partial is a stray. The treble's is the
+// tightest, since its few partials are the easiest for noise to imitate.
+table Register | needed: Int | window: Int | max_stiffness: F64 | tolerance_cents: F64 {
+  bass         | 6           | 10          | 0.002              | 3.0
+  middle       | 4           | 6           | 0.01               | 3.0
+  treble       | 3           | 4           | 0.05               | 1.5
+}
+
+fn register_of(note: Note) -> Register {
+  if note < 48 { :bass } else if note < 84 { :middle } else { :treble }
+}
+
+data Partial { number: Int, hz: F64 }
+data Curve { first_hz: F64, stiffness: F64 }
+data Fit { curve: Curve, partials: List<Partial> }
+
+// Returns none if the strike is unusable.
+pub fn measure(note: Note, peaks: [Hertz]) -> Measurement? {
+  var distinct_peaks = peaks.sorted_by(hz => hz)
+  distinct_peaks.dedup()
+
+  guesses = possible_low_partials(note, distinct_peaks)
+  var fits = List<Fit>()
+  for low in guesses {
+    for high in guesses {
+      if low.number < high.number and grow_fit(note, [low, high], distinct_peaks) is some(fit) {
+        if fit.is_convincing(register_of(note), distinct_peaks) { fits.push(fit) }
+      }
+    }
+  }
+
+  best = try fits.min_by(fit => (-fit.partials.size, fit.squared_error()))
+  if best.is_octave_below(note, distinct_peaks) { return none }
+  Measurement { tone: try best.curve.tone(note), partials: best.partials.size }
+}
+
+// Lists each way that a peak could be one of the note's lowest partials.
+fn possible_low_partials(note: Note, peaks: [Hertz]) -> List<Partial> {
+  register = register_of(note)
+  table_hz = overtones.table_hz(note)
+  spread = overtones.ratio_of(F64(overtones.max_pitch))
+  var guesses = List<Partial>()
+  for number in 1..=register.window {
+    lowest = table_hz / spread * F64(number)
+    highest = table_hz * spread * overtones.partial_ratio(number, register.max_stiffness)
+    for hz in peaks {
+      if lowest <= hz <= highest { guesses.push(Partial { number, hz }) }
+    }
+  }
+
+  guesses
+}
+
+// Each round fits the partials found so far, which predicts the others well enough to find more.
+fn grow_fit(note: Note, seed: [Partial], peaks: [Hertz]) -> Fit? {
+  var curve = try fit_curve(note, seed), partials = List<Partial>()
+  for _ in 0..refinements {
+    partials = curve.find_partials(note, peaks)
+    curve = try fit_curve(note, partials)
+  }
+
+  Fit { curve, partials }
+}
+
+// For a stiff string, (hz / n)^2 is a straight line in n^2, so this fits one by least squares.
+// Returns none unless the result could be a string of this note.
+fn fit_curve(note: Note, partials: [Partial]) -> Curve? {
+  if partials.size < 2 { return none }
+  points = partials.map(partial => {
+    n = F64(partial.number)
+    (n * n, (partial.hz / n).powi(2))
+  })
+
+  mean_x = points.sum(((x, _)) => x) / F64(points.size)
+  mean_y = points.sum(((_, y)) => y) / F64(points.size)
+  slope = points.sum(((x, y)) => (x - mean_x) * (y - mean_y))
+    / points.sum(((x, _)) => (x - mean_x).powi(2))
+  intercept = mean_y - slope * mean_x
+  if slope <= 0.0 or intercept <= 0.0 { return none }
+
+  curve = Curve { first_hz: (intercept + slope).sqrt(), stiffness: slope / intercept }
+  if curve.tone(note) is none { none } else { curve }
+}
+
+// Returns none if no string of this note sounds like that.
+fn Curve.tone(self, note: Note) -> Tone? {
+  if @stiffness > register_of(note).max_stiffness { return none }
+  pitch = try Cents.from_float(cents_between(overtones.table_hz(note), @first_hz), :half_even)
+  stiffness = try Coefficient.from_float(@stiffness, :half_even)
+  Tone { pitch: try Pitch.of(pitch), stiffness: try Stiffness.of(stiffness) }
+}
+
+// Gives each partial its nearest peak, if that's near enough. The peaks are in ascending order.
+fn Curve.find_partials(self, note: Note, peaks: [Hertz]) -> List<Partial> {
+  var partials = List<Partial>()
+  for number in 1..=highest_partial {
+    predicted = @hz(number)
+    next = peaks.partition_point(peak => peak < predicted)
+    either_side = peaks[max(next - 1, 0)..].first_items(2)
+    hz = either_side.min_by(peak => (peak - predicted).abs()) else break
+    partial = Partial { number, hz }
+    if @error_cents(partial).abs() <= register_of(note).tolerance_cents { partials.push(partial) }
+  }
+
+  partials
+}
+
+fn Curve.hz(self, number: Int) -> F64 { @first_hz * overtones.partial_ratio(number, @stiffness) }
+
+fn Curve.error_cents(self, partial: Partial) -> F64 {
+  cents_between(@hz(partial.number), partial.hz)
+}
+
+fn Fit.squared_error(self) -> F64 {
+  @partials.sum(partial => @curve.error_cents(partial).powi(2))
+}
+
+// Dense noise has a peak near any prediction, so the low partials also have to outnumber the strays
+// that lie among them.
+fn Fit.is_convincing(self, register: Register, peaks: [Hertz]) -> Bool {
+  low = @partials.filter(partial => partial.number <= register.window)
+  if low.size < register.needed { return false }
+  strays = peaks.count(hz => low[0].hz <= hz <= low[low.size - 1].hz) - low.size
+  strays < low.size
+}
+
+// The even partials of the note an octave below look just like this note's. Its odd ones give it
+// away, by falling in most of the gaps.
+fn Fit.is_octave_below(self, note: Note, peaks: [Hertz]) -> Bool {
+  stiffness = @curve.stiffness / 4.0
+  below = Curve { first_hz: @curve.first_hz / overtones.partial_ratio(2, stiffness), stiffness }
+  heard = below.find_partials(note, peaks).filter(partial => partial.number > 1)
+  odd = heard.count(partial => partial.number % 2 == 1)
+  2 * odd > heard.size - odd
+}

@@ -1,0 +1,94 @@
+import random
+import ./workshop
+
+fn expect_tone(found: Measurement?, cents: F64, stiffness: F64, within_cents: F64, within: F64) {
+  expect found is not none
+  tone = found?.tone else return
+  expect (F64(tone.pitch) - cents).abs() <= within_cents
+  expect (F64(tone.stiffness) / stiffness - 1.0).abs() <= within
+}
+
+test "a hand-worked A4 is recovered, without its hum and its rattle" {
+  found = measure(69, [60.0, 440.0, 880.923, 1100.0, 1323.688, 1769.209, 2218.390])
+  expect_tone(found, 0.0, 0.0007, 0.01, 0.001)
+  expect found?.partials == 5
+}
+
+test "every key is recovered, even far out of tune" {
+  note = Note(each(21..109))
+  cents = each(-190.0, -7.5, 0.0, 45.0)
+  found = measure(note, workshop.peaks(note, cents))
+  expect_tone(found, cents, workshop.stiffness_of(note), 0.01, 0.001)
+}
+
+test "a bass string is measured without its two lowest partials" {
+  expect_tone(
+    measure(21, workshop.partials(21, -12.0, 0.0003, 40)[2..]),
+    -12.0,
+    0.0003,
+    0.01,
+    0.001,
+  )
+}
+
+test "phantom partials at twice a real one's frequency are discarded" {
+  real = workshop.partials(33, 0.0, 0.0003, 16)
+  phantoms = real[2..8].map(hz => Hertz(2.0 * hz))
+  expect measure(33, real + phantoms) == measure(33, real)
+}
+
+type Key = Int where 21 <= it <= 108
+
+test "strays, repeats and the order of the peaks change nothing" (key: Key, seed: u64) {
+  var rng = random.new(seed)
+  real = workshop.peaks(key, 60.0 * rng.float() - 30.0)
+  top = real[real.size - 1]
+  var heard = real + [real[0]]
+  for _ in 0..2 {
+    stray = Hertz(20.0 + rng.float() * (top - 20.0))
+    if real.all(hz => cents_between(hz, stray).abs() > 3.0) { heard.push(stray) }
+  }
+
+  rng.shuffle(edit heard)
+  expect measure(key, heard) == measure(key, real)
+}
+
+test "a little error in each peak makes little error in the fit" (key: Key, seed: u64) {
+  var rng = random.new(seed)
+  heard =
+    workshop.peaks(key, 4.0).map(hz => Hertz(hz * overtones.ratio_of(0.6 * rng.float() - 0.3)))
+  expect_tone(measure(key, heard), 4.0, workshop.stiffness_of(key), 0.5, 0.12)
+}
+
+test "too few partials are unusable" {
+  expect measure(60, []) is none
+  expect measure(30, workshop.peaks(30, 0.0)[..5]) is none
+  expect measure(60, workshop.peaks(60, 0.0)[..3]) is none
+  expect measure(100, workshop.peaks(100, 0.0)[..2]) is none
+}
+
+test "hum isn't taken for the string that's nearest to it" {
+  expect measure(35, List.filled_by(20, index => Hertz(60.0 * F64(index + 1)))) is none
+}
+
+test "a note an octave or a fifth away isn't taken for this one" {
+  note = Note(each(33..97))
+  expect measure(note, workshop.peaks(note + each(-12, -7, 7, 12), 0.0)) is none
+}
+
+test "noise is taken for a string less than once in a hundred strikes" {
+  note = Note(each(24, 45, 60, 80, 88, 104))
+  count = each(8, 20, 64)
+  var rng = random.new(1), accepted = 0
+  top = min(12.0 * overtones.table_hz(note), 20_000.0)
+  for _ in 0..500 {
+    noise = List.filled_by(count, _ => Hertz(20.0 + rng.float() * top))
+    if measure(note, noise) is not none { accepted += 1 }
+  }
+
+  expect accepted < 5
+}
+
+test "any peaks at all get the same answer in either order" (note: Note, heard: List<Hertz>) {
+  expect measure(note, heard) == measure(note, heard.reversed())
+}
