@@ -1,4 +1,5 @@
-// These tests run the real main on a simulated network, disk and clock.
+// These tests run the real main on a simulated network, disk and clock. The clock starts at
+// 2027-03-01T09:00:00Z.
 import tasks
 import server/scenarios { checkpoint, power_loss, send_sigterm, start, write_bytes }
 
@@ -39,6 +40,61 @@ test "when two clients give one piano different lists at once, only one succeeds
     })
 
     expect replies.sorted() == ["ERR conflict", "OK strings=12"]
+  })
+}
+
+const a4_peaks = "60 440 880.923 1323.688 1769.209"
+const a4_fit = "usable hz=440.00 cents=0.00 stiffness=0.00069995 partials=4 strays=1"
+
+test "strikes are fitted, and are kept once each in the order of their times" {
+  with_server(() => {
+    expect send("rig", "PIANO p1 A0-C8:1") == "OK strings=88"
+    for at in ["2027-02-02T08:00:00Z", "2027-02-02T09:00:00+01:00"] {
+      expect send("rig", "STRIKE p1 A4.1 {at} {a4_peaks}") == "OK {a4_fit}"
+    }
+
+    expect send("rig", "STRIKE p1 A4.1 2027-02-02T08:00:00Z 441") == "ERR conflict"
+    expect send("rig", "STRIKE p1 A4.1 2027-02-01T08:00:00Z") == "OK unusable"
+    expect send("inspector", "HISTORY p1 A4.1") == """
+      OK lines=2
+      2027-02-01T08:00:00.000Z unusable peaks=
+      2027-02-02T08:00:00.000Z {a4_fit} peaks=60,440,880.923,1323.688,1769.209
+      """
+  })
+}
+
+test "a bad strike is refused, and isn't recorded" {
+  with_server(() => {
+    expect send("rig", "PIANO p1 A0-C8:1") == "OK strings=88"
+    at = "2027-02-01T08:00:00Z"
+    expect send("rig", "STRIKE p1 A4.1") == "ERR bad_arguments"
+    expect send("rig", "STRIKE p2 A4.1 {at} 440") == "ERR unknown_piano"
+    expect send("rig", "STRIKE p1 A4 {at} 440") == "ERR bad_string"
+    expect send("rig", "STRIKE p1 A4.2 {at} 440") == "ERR unlisted_string"
+    expect send("rig", "STRIKE p1 A4.1 monday 440") == "ERR bad_time"
+    expect send("rig", "STRIKE p1 A4.1 2027-03-01T09:10:00Z 440") == "ERR future_time"
+    expect send("rig", "STRIKE p1 A4.1 {at}{" 440".repeat(65)}") == "ERR too_many_peaks"
+    for peak in ["0", "-440", "1e9", "nan", "inf", "loud"] {
+      expect send("rig", "STRIKE p1 A4.1 {at} {peak}") == "ERR bad_peak"
+    }
+
+    expect send("rig", "HISTORY p1 A4.1") == "OK lines=0"
+  })
+}
+
+test "whatever fails, a confirmed strike is kept, and a retry doesn't add a second" {
+  with_server(() => {
+    expect send("rig", "PIANO p1 A0-C8:1") == "OK strings=88"
+    request = "STRIKE p1 A4.1 2027-02-01T08:00:00Z {a4_peaks}"
+    reply = simulate(() => send("rig", request))
+    if reply == "OK {a4_fit}" {
+      expect send("inspector", "HISTORY p1 A4.1").starts_with("OK lines=1\n")
+    }
+
+    expect send("retry", request) == "OK {a4_fit}"
+    power_loss()
+    start([])
+    expect send("after", "HISTORY p1 A4.1").starts_with("OK lines=1\n")
   })
 }
 

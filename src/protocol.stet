@@ -1,20 +1,42 @@
 // Parses a line into a request. README.md lists the commands.
+import time
+import ./fitting { Hertz }
 import ./keyboard { Serial, StringId }
 import ./rejection { Rejection }
 
-pub type Request = | piano(serial: Serial, strings: List<StringId>)
+const max_peaks = 64
+
+pub type Request =
+  | piano(serial: Serial, strings: List<StringId>)
+  | strike(serial: Serial, string: StringId, at: Moment, peaks: List<Hertz>)
+  | history(serial: Serial, string: StringId)
 
 pub fn parse(line: [u8]) -> Request {
   text = line.utf8() else fail Rejection.unknown_command
   words = text.words().list()
   match words[..] {
     ["PIANO", serial, _, ..] => :piano(parse_serial(serial), parse_sections(words[2..]))
-    ["PIANO", ..] => fail Rejection.bad_arguments
+    ["STRIKE", serial, string, at, ..] =>
+      :strike(parse_serial(serial), parse_string(string), parse_time(at), parse_peaks(words[4..]))
+    ["HISTORY", serial, string] => :history(parse_serial(serial), parse_string(string))
+    ["PIANO" | "STRIKE" | "HISTORY", ..] => fail Rejection.bad_arguments
     else => fail Rejection.unknown_command
   }
 }
 
 fn parse_serial(word: Str) -> Serial { Serial.of(word) else fail Rejection.bad_serial }
+
+fn parse_string(word: Str) -> StringId { keyboard.read_string(word) else fail Rejection.bad_string }
+
+fn parse_time(word: Str) -> Moment { time.parse(word) else fail Rejection.bad_time }
+
+fn parse_peaks(words: [Str]) -> List<Hertz> {
+  if words.size > max_peaks { fail Rejection.too_many_peaks }
+  words.map(word => {
+    number = word.to_float() else fail Rejection.bad_peak
+    Hertz.of(number) else fail Rejection.bad_peak
+  })
+}
 
 // Returns the strings from bass to treble.
 fn parse_sections(words: [Str]) -> List<StringId> {

@@ -4,5 +4,13 @@ pub type Rejection =
   | bad_arguments  // The command has too few words, or too many.
   | bad_serial
   | bad_section
+  | bad_string
+  | bad_time
+  | bad_peak
+  | too_many_peaks
   | repeated_string  // Two sections of a list overlap.
-  | conflict         // Something different is already recorded under that name.
+  | unknown_piano
+  | unlisted_string
+  | future_time
+  | too_many_strikes
+  | conflict  // Something different is already recorded under that name.

@@ -1,13 +1,23 @@
 // The stored data, and the rules that every change to it has to follow.
 import server/saved_state
 import server/store
+import ./fitting { Hertz, Measurement }
 import ./keyboard { Serial, StringId }
 import ./rejection { Rejection }
 
+const max_strikes_per_string = 400
+const max_clock_skew = 5m
+
 data Piano { strings: List<StringId> }
 
+// The measurement is none if the strike was unusable.
+pub data Strike { peaks: List<Hertz>, measurement: Measurement? }
+
 // The tables grow for as long as the factory makes pianos, so they're on disk.
-pub type State { pianos: store.Table<Serial, Piano, store.OnDisk> = store.Table() }
+pub type State {
+  pianos: store.Table<Serial, Piano, store.OnDisk> = store.Table(),
+  strikes: store.Table<(Serial, StringId, Moment), Strike, store.OnDisk> = store.Table(),
+}
 
 pub State is store.Tables
 
@@ -17,6 +27,9 @@ pub State is saved_state.Stored {
   fn rules(before: State, after: State, edit tx: saved_state.Tx) {
     lists_are_fixed = after.pianos.all_old_rows(before.pianos, _ => false)
     tx.guard_rule("a piano's list of strings never changes", lists_are_fixed)
+
+    strikes_are_fixed = after.strikes.all_old_rows(before.strikes, _ => false)
+    tx.guard_rule("a strike is never changed or removed", strikes_are_fixed)
   }
 }
 
@@ -26,4 +39,47 @@ pub fn State.add_piano(edit self, serial: Serial, strings: List<StringId>) {
     some(piano) => if piano.strings != strings { fail Rejection.conflict }
     none => @pianos.insert(serial, Piano { strings })
   }
+}
+
+// Strikes may arrive in any order, and an exact repeat does nothing.
+pub fn State.add_strike(
+  edit self,
+  serial: Serial,
+  string: StringId,
+  at: Moment,
+  strike: Strike,
+  now: Moment,
+) {
+  @check_listed(serial, string)
+  check_not_future(at, now)
+  if @strikes.get((serial, string, at)) is some(recorded) {
+    if recorded.peaks != strike.peaks { fail Rejection.conflict }
+    return
+  }
+
+  if @strikes.count_under((serial, string)) >= max_strikes_per_string {
+    fail Rejection.too_many_strikes
+  }
+
+  @strikes.insert((serial, string, at), strike)
+}
+
+// Returns every strike of a string, oldest first.
+pub fn State.strikes_of(self, serial: Serial, string: StringId) -> List<(Moment, Strike)> {
+  @check_listed(serial, string)
+  @strikes.all().under((serial, string)).map(row => (row.key().2, row.value()))
+}
+
+fn State.strings_of(self, serial: Serial) -> List<StringId> {
+  piano = @pianos.get(serial) else fail Rejection.unknown_piano
+  piano.strings
+}
+
+fn State.check_listed(self, serial: Serial, string: StringId) {
+  if not @strings_of(serial).has(string) { fail Rejection.unlisted_string }
+}
+
+// An event that's dated in the future would outrank all the real ones until then.
+fn check_not_future(at: Moment, now: Moment) {
+  if at > now + max_clock_skew { fail Rejection.future_time }
 }

@@ -3,9 +3,12 @@ import error
 import net
 import server/listener
 import server/rules
+import server/store
+import ./fitting
 import ./protocol { Request }
 import ./rejection { Rejection }
-import ./state { database }
+import ./replies
+import ./state { database, Strike }
 
 const max_line_size = 4_096
 
@@ -40,6 +43,19 @@ fn respond(request: Request) -> Text {
     :piano(serial, strings) => {
       database.change(rules.no_caller(), (state, _) => state.add_piano(serial, strings))
       "OK strings={strings.size}"
+    }
+    :strike(serial, string, at, peaks) => {
+      // The fit is made outside the change, so that other rigs' writes don't wait for it.
+      strike = Strike { peaks, measurement: fitting.measure(string.note, peaks) }
+      database.change(
+        rules.no_caller(),
+        (state, tx) => state.add_strike(serial, string, at, strike, tx.now),
+      )
+      replies.strike(string.note, strike)
+    }
+    :history(serial, string) => {
+      strikes = store.read_state(database.state(), state => state.strikes_of(serial, string))
+      replies.history(string.note, strikes)
     }
   }
 }
