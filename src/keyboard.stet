@@ -21,6 +21,8 @@ pub StringId is Shown {
   fn text(self) -> Text { "{note_name(@note)}.{@position}" }
 }
 
+pub type Scope = whole_piano | strings(List<StringId>)
+
 const letters: List<Text> = ["C", "C#", "D", "D#", "E", "F", "F#", "G", "G#", "A", "A#", "B"]
 
 pub fn note_name(note: Note) -> Text { "{letters[note % 12]}{note / 12 - 1}" }

@@ -82,6 +82,19 @@ test "a bad strike is refused, and isn't recorded" {
   })
 }
 
+test "a retuning names strings on the list, and can't be dated in the future" {
+  with_server(() => {
+    expect send("tuner", "PIANO p1 A0-C8:1") == "OK strings=88"
+    at = "2027-02-01T08:00:00Z"
+    expect send("tuner", "RETUNE p1 {at} A4.1 B4.1") == "OK"
+    expect send("tuner", "RETUNE p1 {at} ALL") == "OK"
+    expect send("tuner", "RETUNE p1 {at}") == "ERR bad_arguments"
+    expect send("tuner", "RETUNE p2 {at} ALL") == "ERR unknown_piano"
+    expect send("tuner", "RETUNE p1 {at} A4.1 A4.2") == "ERR unlisted_string"
+    expect send("tuner", "RETUNE p1 9999-01-01T00:00:00Z ALL") == "ERR future_time"
+  })
+}
+
 test "whatever fails, a confirmed strike is kept, and a retry doesn't add a second" {
   with_server(() => {
     expect send("rig", "PIANO p1 A0-C8:1") == "OK strings=88"

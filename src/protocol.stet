@@ -1,7 +1,7 @@
 // Parses a line into a request. README.md lists the commands.
 import time
 import ./fitting { Hertz }
-import ./keyboard { Serial, StringId }
+import ./keyboard { Scope, Serial, StringId }
 import ./rejection { Rejection }
 
 const max_peaks = 64
@@ -9,6 +9,7 @@ const max_peaks = 64
 pub type Request =
   | piano(serial: Serial, strings: List<StringId>)
   | strike(serial: Serial, string: StringId, at: Moment, peaks: List<Hertz>)
+  | retune(serial: Serial, at: Moment, scope: Scope)
   | history(serial: Serial, string: StringId)
 
 pub fn parse(line: [u8]) -> Request {
@@ -18,8 +19,11 @@ pub fn parse(line: [u8]) -> Request {
     ["PIANO", serial, _, ..] => :piano(parse_serial(serial), parse_sections(words[2..]))
     ["STRIKE", serial, string, at, ..] =>
       :strike(parse_serial(serial), parse_string(string), parse_time(at), parse_peaks(words[4..]))
+    ["RETUNE", serial, at, "ALL"] => :retune(parse_serial(serial), parse_time(at), :whole_piano)
+    ["RETUNE", serial, at, _, ..] =>
+      :retune(parse_serial(serial), parse_time(at), :strings(words[3..].map(parse_string)))
     ["HISTORY", serial, string] => :history(parse_serial(serial), parse_string(string))
-    ["PIANO" | "STRIKE" | "HISTORY", ..] => fail Rejection.bad_arguments
+    ["PIANO" | "STRIKE" | "RETUNE" | "HISTORY", ..] => fail Rejection.bad_arguments
     else => fail Rejection.unknown_command
   }
 }

@@ -2,8 +2,9 @@
 import server/saved_state
 import server/store
 import ./fitting { Hertz, Measurement }
-import ./keyboard { Serial, StringId }
+import ./keyboard { Scope, Serial, StringId }
 import ./rejection { Rejection }
+import ./tracks { Track }
 
 const max_strikes_per_string = 400
 const max_clock_skew = 5m
@@ -13,10 +14,14 @@ data Piano { strings: List<StringId> }
 // The measurement is none if the strike was unusable.
 pub data Strike { peaks: List<Hertz>, measurement: Measurement? }
 
+// A string's latest retuning. Nothing before it is used, so the earlier ones aren't needed.
+data Retuning { at: Moment }
+
 // The tables grow for as long as the factory makes pianos, so they're on disk.
 pub type State {
   pianos: store.Table<Serial, Piano, store.OnDisk> = store.Table(),
   strikes: store.Table<(Serial, StringId, Moment), Strike, store.OnDisk> = store.Table(),
+  retunings: store.Table<(Serial, StringId), Retuning, store.OnDisk> = store.Table(),
 }
 
 pub State is store.Tables
@@ -30,6 +35,16 @@ pub State is saved_state.Stored {
 
     strikes_are_fixed = after.strikes.all_old_rows(before.strikes, _ => false)
     tx.guard_rule("a strike is never changed or removed", strikes_are_fixed)
+
+    retunings_advance = after.retunings.all_changes(
+      before.retunings,
+      (_, was, now) => match (was, now) {
+        (some(earlier), some(later)) => earlier.at <= later.at
+        (some(_), none) => false
+        (none, _) => true
+      },
+    )
+    tx.guard_rule("a retuning is only ever replaced by a later one", retunings_advance)
   }
 }
 
@@ -62,6 +77,47 @@ pub fn State.add_strike(
   }
 
   @strikes.insert((serial, string, at), strike)
+}
+
+pub fn State.retune(edit self, serial: Serial, scope: Scope, at: Moment, now: Moment) {
+  check_not_future(at, now)
+  listed = @strings_of(serial)
+  retuned = match scope {
+    :whole_piano => listed
+    :strings(strings) => strings
+  }
+
+  if not retuned.all(string => listed.has(string)) { fail Rejection.unlisted_string }
+  for string in retuned {
+    // Retunings may arrive in any order too.
+    if @retunings.get((serial, string)) is some(recorded) and recorded.at >= at { continue }
+    @retunings.put((serial, string), Retuning { at })
+  }
+}
+
+// Returns a track for each string on a piano's list, whether or not it has been struck.
+pub fn State.tracks_of(self, serial: Serial) -> List<Track> {
+  claim if succeeds {
+    @pianos.row(serial) is some(piano)
+      and result.size == piano.strings.size
+      and every index, track in result {
+        track.string == piano.strings[index]
+          and track.retuned_at == @retunings.row((serial, track.string))?.at
+      }
+  }
+
+  @strings_of(serial).map(string => @track_of(serial, string))
+}
+
+fn State.track_of(self, serial: Serial, string: StringId) -> Track {
+  claim result.string == string and result.retuned_at == @retunings.row((serial, string))?.at
+
+  var track = Track(string, @retunings.get((serial, string))?.at)
+  for row in @strikes.all().under((serial, string)) {
+    track.add_strike(row.key().2, row.value().measurement?.tone)
+  }
+
+  track
 }
 
 // Returns every strike of a string, oldest first.

@@ -10,3 +10,50 @@ test "a string's quota stops new strikes, but not a retry" {
   expect state.add_strike("p1", a4, hour(400), silence, hour(999)) fails :too_many_strikes
   expect state.add_strike("p1", a4, hour(399), silence, hour(999)) succeeds
 }
+
+const b4 = StringId { note: 71, position: 1 }
+
+fn sounded() -> Strike {
+  peaks: List<Hertz> = [440.0, 880.923, 1323.688, 1769.209]
+  Strike { peaks, measurement: fitting.measure(69, peaks) }
+}
+
+type Hour = Int where 0 <= it <= 7
+type Event = strike(Hour) | retune(Hour) | retune_all(Hour) | retune_other(Hour)
+
+test "in any order of arrival, a track begins after every retuning" (events: List<Event>) {
+  var state = State {}
+  state.add_piano("p1", [a4, b4])
+  var struck = Set<Int>(), retuned = List<Int>()
+  for event in events {
+    match event {
+      :strike(at) => {
+        // The strikes at odd hours are unusable.
+        state.add_strike("p1", a4, hour(at), if at % 2 == 0 { sounded() } else { silence }, hour(9))
+        struck.add(at)
+      }
+      :retune(at) => {
+        state.retune("p1", :strings([a4]), hour(at), hour(9))
+        retuned.push(at)
+      }
+      :retune_all(at) => {
+        state.retune("p1", :whole_piano, hour(at), hour(9))
+        retuned.push(at)
+      }
+      :retune_other(at) => state.retune("p1", :strings([b4]), hour(at), hour(9))
+    }
+  }
+
+  current = struck.keys().sorted().filter(at => retuned.all(retuning => retuning < at))
+  track = state.tracks_of("p1")[0]
+  expect track.readings.map(reading => reading.at) == current.filter(at => at % 2 == 0).map(hour)
+  expect track.latest?.at == current.last_items(1).filter(at => at % 2 == 0).map(hour).first()
+}
+
+test "a piano doesn't see the strikes of one whose serial begins with its own" {
+  var state = State {}
+  state.add_piano("p1", [a4])
+  state.add_piano("p10", [a4])
+  state.add_strike("p10", a4, hour(0), sounded(), hour(9))
+  expect state.tracks_of("p1")[0].readings.is_empty()
+}

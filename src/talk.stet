@@ -53,6 +53,10 @@ fn respond(request: Request) -> Text {
       )
       replies.strike(string.note, strike)
     }
+    :retune(serial, at, scope) => {
+      database.change(rules.no_caller(), (state, tx) => state.retune(serial, scope, at, tx.now))
+      "OK"
+    }
     :history(serial, string) => {
       strikes = store.read_state(database.state(), state => state.strikes_of(serial, string))
       replies.history(string.note, strikes)

@@ -1,0 +1,36 @@
+// What's known of a string since it was last retuned. Beats and drift are worked out from tracks
+// alone, so neither can reach back across a retuning.
+import ./keyboard { StringId }
+import ./overtones { Tone }
+
+pub data Reading { at: Moment, tone: Tone }
+
+pub type Track {
+  pub readonly string: StringId,
+  pub readonly retuned_at: Moment?,
+  pub readonly readings: List<Reading> = [],  // The usable strikes, oldest first.
+  pub readonly latest: Reading? = none,       // The newest strike, if that was usable.
+}
+  claim if @retuned_at is some(retuned_at) {
+    every reading in @readings { reading.at > retuned_at }
+  }
+  claim if @latest is some(reading) { @readings.has(reading) }
+
+pub fn Track.new(string: StringId, retuned_at: Moment?) -> Track { Track { string, retuned_at } }
+
+// Add strikes oldest first, with no tone for one that was unusable. The string may have broken, so
+// an earlier reading doesn't stand in for that one.
+pub fn Track.add_strike(edit self, at: Moment, heard: Tone?) {
+  claim @string == old @string and @retuned_at == old @retuned_at
+  claim if heard is none { @readings == old @readings }
+
+  // A strike at the very moment of a retuning could be on either side of it, so it doesn't count.
+  if @retuned_at is some(retuned_at) and at <= retuned_at { return }
+  match heard {
+    some(tone) => {
+      @readings.push(Reading { at, tone })
+      @latest = Reading { at, tone }
+    }
+    none => @latest = none
+  }
+}
