@@ -5,6 +5,7 @@ import server/listener
 import server/rules
 import server/store
 import ./fitting
+import ./intervals
 import ./protocol { Request }
 import ./rejection { Rejection }
 import ./replies
@@ -56,6 +57,11 @@ fn respond(request: Request) -> Text {
     :retune(serial, at, scope) => {
       database.change(rules.no_caller(), (state, tx) => state.retune(serial, scope, at, tx.now))
       "OK"
+    }
+    :beats(serial) => {
+      predicted =
+        store.read_state(database.state(), state => intervals.predict(state.tracks_of(serial)))
+      replies.beats(predicted)
     }
     :history(serial, string) => {
       strikes = store.read_state(database.state(), state => state.strikes_of(serial, string))

@@ -3,6 +3,13 @@
 import ./keyboard { StringId }
 import ./overtones { Tone }
 
+// Different strings are compared only by strikes this close in time, since the whole piano moves.
+const comparison_window = 1h
+
+pub fn are_together(a: Moment, b: Moment) -> Bool {
+  -comparison_window <= a - b <= comparison_window
+}
+
 pub data Reading { at: Moment, tone: Tone }
 
 pub type Track {

@@ -1,5 +1,8 @@
 // A simulated piano for the tests. Its physics is written apart from the program's, on purpose.
 import ./fitting { Hertz }
+import ./keyboard { StringId }
+import ./overtones { Tone }
+import ./tracks { Track }
 
 // A typical grand's stiffness, which is least in the upper bass and climbs through the treble.
 pub fn stiffness_of(note: Int) -> F64 {
@@ -20,4 +23,50 @@ pub fn partials(note: Int, cents: F64, stiffness: F64, count: Size) -> List<Hert
 pub fn peaks(note: Int, cents: F64) -> List<Hertz> {
   count = if note < 48 { 16 } else if note < 84 { 8 } else if note < 100 { 4 } else { 3 }
   partials(note, cents, stiffness_of(note), count)
+}
+
+// How many cents a typical string's partial is above a whole multiple of its first.
+fn sharpness(note: Int, partial: Size) -> F64 {
+  series = partials(note, 0.0, stiffness_of(note), partial)
+  1200.0 * (series[partial - 1] / series[0] / F64(partial)).log2()
+}
+
+// How many cents wide a tuner sets the octave above a note, so that it doesn't beat.
+fn octave_stretch(note: Int) -> F64 {
+  partial = if note < 45 { 3 } else if note < 62 { 2 } else { 1 }
+  sharpness(note, 2 * partial) - sharpness(note + 12, partial)
+}
+
+// Where a tuner leaves a note, who divides A3 to A4 evenly and then works outward by octaves.
+pub fn tuned_cents(note: Int) -> F64 {
+  if note > 69 { return tuned_cents(note - 12) + octave_stretch(note - 12) }
+  if note < 57 { return tuned_cents(note + 12) - octave_stretch(note) }
+  octave_stretch(57) * F64(note - 69) / 12.0
+}
+
+pub const grand = "A0-E1:1 F1-A#2:2 B2-C8:3"
+
+pub fn strings(sections: Str) -> List<StringId> {
+  sections.words().list().flat_map(word => keyboard.read_section(word) else panic("a bad section"))
+}
+
+// The morning of a day of testing. Day 0 is 2027-02-01.
+pub fn morning(day: Int) -> Moment { Moment.from_seconds(1_801_468_800) + 24h * day }
+
+pub fn tone(cents: F64, stiffness: F64) -> Tone {
+  Tone {
+    pitch: overtones.Cents.from_float(cents, :half_even) else panic("a bad pitch"),
+    stiffness: overtones.Coefficient.from_float(stiffness, :half_even)
+      else panic("a bad stiffness"),
+  }
+}
+
+// A typical string's track. Each strike is a time, and how many cents the string is out of tune.
+pub fn track(string: StringId, strikes: [(Moment, F64)], retuned_at: Moment? = none) -> Track {
+  var made = Track(string, retuned_at)
+  for (at, cents) in strikes {
+    made.add_strike(at, tone(tuned_cents(string.note) + cents, stiffness_of(string.note)))
+  }
+
+  made
 }

@@ -1,0 +1,89 @@
+// Predicts how related notes will beat. Two strings beat where a partial of one nearly meets a
+// partial of the other, at the difference between those two frequencies.
+import ./keyboard { Note, StringId }
+import ./overtones { Cents }
+import ./tracks { Track }
+
+// Each kind is checked where its lower note is from `first` to `last`, which is about where a tuner
+// would listen for it. 36 is C2, 48 is C3 and so on. The bass unison catches strings that agree in
+// pitch but not in stiffness.
+pub table Kind | title: Str | semitones: Int | partials: (Int, Int) | first: Note | last: Note
+    | tolerance: Cents {
+  unison        | "unison" | 0  | (1, 1) | 12 | 119 | 2
+  bass_unison   | "unison" | 0  | (6, 6) | 12 | 47  | 2
+  third         | "third"  | 4  | (5, 4) | 41 | 60  | 6
+  fourth        | "fourth" | 5  | (4, 3) | 48 | 71  | 4
+  fifth         | "fifth"  | 7  | (3, 2) | 36 | 71  | 4
+  bass_octave   | "octave" | 12 | (6, 3) | 12 | 47  | 6
+  middle_octave | "octave" | 12 | (4, 2) | 48 | 64  | 4
+  treble_octave | "octave" | 12 | (2, 1) | 65 | 107 | 6
+}
+
+// A rate is in beats a second, and is negative if the interval is narrower than pure.
+pub data Beat {
+  lower: StringId,
+  upper: StringId,
+  rate: F64,
+  expected_rate: F64,  // Equal temperament makes all but unisons and octaves beat on purpose.
+  error: Cents,        // How far the upper string is above the pitch that would beat as expected.
+}
+
+// The beat is that of the two strings with the largest error. An interval is unchecked if some pair
+// of its strings can't be compared, and no other pair is rough.
+pub type Sound = smooth(Beat) | rough(Beat) | unchecked
+
+pub data Interval { kind: Kind, lower: Note, upper: Note, sound: Sound }
+
+// Returns every interval between a piano's strings.
+pub fn predict(piano: [Track]) -> List<Interval> {
+  notes = piano.group_by(track => track.string.note)
+  var intervals = List<Interval>()
+  for lower, lower_tracks in notes {
+    for kind in Kind.all {
+      if not kind.first <= lower <= kind.last { continue }
+      upper = Note(lower + kind.semitones)
+      upper_tracks = notes.get(upper) else continue
+      var beats = List<Beat?>()
+      for low in lower_tracks {
+        for high in upper_tracks {
+          if low.string < high.string { beats.push(beat_between(kind, low, high)) }
+        }
+      }
+
+      // A note with one string has no unison.
+      if beats.is_empty() { continue }
+      intervals.push(Interval { kind, lower, upper, sound: judge(kind, beats) })
+    }
+  }
+
+  intervals
+}
+
+fn judge(kind: Kind, beats: [Beat?]) -> Sound {
+  known = beats.filter_map(beat => beat)
+  worst = known.max_by(beat => beat.error.abs()) else return :unchecked
+  if worst.error.abs() > kind.tolerance { return :rough(worst) }
+  if known.size < beats.size { :unchecked } else { :smooth(worst) }
+}
+
+// Returns none unless both strings were last measured together. Otherwise the whole piano's drift
+// in between would pass for a rough interval.
+fn beat_between(kind: Kind, lower: Track, upper: Track) -> Beat? {
+  low = try lower.latest
+  high = try upper.latest
+  if not tracks.are_together(low.at, high.at) { return none }
+
+  (lower_partial, upper_partial) = kind.partials
+  lower_hz = low.tone.partial_hz(lower.string.note, lower_partial)
+  upper_hz = high.tone.partial_hz(upper.string.note, upper_partial)
+  pure_ratio = F64(lower_partial) / F64(upper_partial)
+  expected_hz = lower_hz * (overtones.ratio_of(100.0 * F64(kind.semitones)) / pure_ratio)
+  Beat {
+    lower: lower.string,
+    upper: upper.string,
+    rate: upper_hz - lower_hz,
+    expected_rate: expected_hz - lower_hz,
+    error: Cents.from_float(overtones.cents_between(expected_hz, upper_hz), :half_even)
+      else panic("a tone's partials are positive and finite"),
+  }
+}

@@ -1,0 +1,81 @@
+import ./workshop { morning }
+
+// A grand that was struck once, with each string out of tune by that many cents.
+fn grand(cents_off: fn(StringId) -> F64) -> List<Track> {
+  workshop.strings(workshop.grand)
+    .map(string => workshop.track(string, [(morning(0), cents_off(string))]))
+}
+
+fn struck_once(name: Str, cents: F64, stiffness: F64) -> Track {
+  var track = Track(keyboard.read_string(name) else panic("a bad name"), none)
+  track.add_strike(morning(0), workshop.tone(cents, stiffness))
+  track
+}
+
+fn rough(piano: [Track]) -> List<Text> {
+  predict(piano).filter_map(interval => {
+    :rough(beat) = interval.sound else return none
+    some("{interval.kind.name} {beat.lower} {beat.upper}")
+  })
+}
+
+test "a piano that was tuned by ear is smooth, however far all of it has drifted" {
+  drift = each(0.0, -40.0, 15.0)
+  intervals = predict(grand(_ => drift))
+  expect intervals.count(interval => interval.kind.title == "octave") == 88 - 12
+  expect intervals.all(interval => interval.sound is :smooth(_))
+}
+
+test "a piano that was tuned to the pitch table has rough octaves at the top" {
+  expect rough(grand(string => -workshop.tuned_cents(string.note))).has("treble_octave C7.1 C8.1")
+}
+
+test "limp strings beat at the textbook's rates" {
+  (kind, upper, rate) =
+    each((Kind.third, "A3.1", 6.93), (Kind.fourth, "A#3.1", 0.79), (Kind.fifth, "C4.1", -0.59))
+  beat = beat_between(kind, struck_once("F3.1", 0.0, 0.00001), struck_once(upper, 0.0, 0.000016))
+    else panic("they were struck together")
+  expect (beat.expected_rate - rate).abs() < 0.005
+  expect (beat.rate - rate).abs() < 0.015
+}
+
+test "an octave of 440 and 880 Hz beats if the lower string is stiff" {
+  beat = beat_between(
+    :treble_octave,
+    struck_once("A4.1", 0.0, 0.0007),
+    struck_once("A5.1", 0.0, 0.002),
+  ) else panic("they were struck together")
+  expect (beat.rate - (880.0 - 880.923)).abs() < 0.001
+}
+
+test "one flat string is named in each of its note's intervals, and no other interval is rough" {
+  expect rough(grand(string => if "{string}" == "C4.2" { -10.0 } else { 0.0 })) == [
+    "middle_octave C3.1 C4.2",
+    "fifth F3.1 C4.2",
+    "fourth G3.1 C4.2",
+    "third G#3.1 C4.2",
+    "unison C4.1 C4.2",
+    "third C4.2 E4.1",
+    "fourth C4.2 F4.1",
+    "fifth C4.2 G4.1",
+    "middle_octave C4.2 C5.1",
+  ]
+}
+
+test "a unison is rough once it's over two cents wide" {
+  first = struck_once("A4.1", 0.0, 0.0007)
+  expect rough([first, struck_once("A4.2", 2.0, 0.0007)]).is_empty()
+  expect rough([first, struck_once("A4.2", 2.01, 0.0007)]) == ["unison A4.1 A4.2"]
+}
+
+test "bass strings of one pitch are rough if their stiffness differs" {
+  pair = [struck_once("A1.1", 0.0, 0.0001), struck_once("A1.2", 0.0, 0.0003)]
+  expect rough(pair) == ["bass_unison A1.1 A1.2"]
+}
+
+test "a unison is unchecked if one string is unmeasured, or was struck at another time" {
+  strikes: List<(Moment, F64)> = if each(true, false) { [] } else { [(morning(0) + 61m, -9.0)] }
+  third = workshop.track(StringId { note: 69, position: 3 }, strikes)
+  unison = [struck_once("A4.1", 0.0, 0.0007), struck_once("A4.2", 0.0, 0.0007), third]
+  expect predict(unison).map(interval => interval.sound) == [:unchecked]
+}
