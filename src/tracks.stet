@@ -41,3 +41,13 @@ pub fn Track.add_strike(edit self, at: Moment, heard: Tone?) {
     none => @latest = none
   }
 }
+
+// Returns the reading to compare with another string's, which was struck at that time.
+pub fn Track.reading_near(self, at: Moment) -> Reading? {
+  claim if result is some(reading) { @readings.has(reading) and are_together(at, reading.at) }
+
+  next = @readings.partition_point(reading => reading.at < at)
+  either_side = @readings[max(next - 1, 0)..].first_items(2)
+  nearest = try either_side.min_by(reading => max(reading.at - at, at - reading.at))
+  if are_together(at, nearest.at) { nearest } else { none }
+}

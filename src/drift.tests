@@ -1,0 +1,93 @@
+import random
+import ./keyboard { StringId }
+import ./workshop { morning }
+
+// A grand that was swept on three mornings, at ten seconds a string.
+fn grand(cents_off: fn(StringId, Int) -> F64) -> List<Track> {
+  var piano = List<Track>()
+  for index, string in workshop.strings(workshop.grand) {
+    strikes = List.filled_by(3, day => (morning(day) + 10s * index, cents_off(string, day)))
+    piano.push(workshop.track(string, strikes))
+  }
+
+  piano
+}
+
+fn slipping(piano: [Track]) -> List<Text> {
+  piano.filter(track => judge(track, piano) is :slipping(_)).map(track => "{track.string}")
+}
+
+test "loose strings are found, even at the ends, while the piano rises or falls" {
+  loose: List<Text> = ["A0.1", "G4.1", "G4.2", "G4.3", "G#4.1", "C8.3"]
+  daily = each(-8.0, 0.0, 5.0)
+  piano = grand((string, day) => F64(day) * if loose.has("{string}") { daily - 1.5 } else { daily })
+  expect slipping(piano) == loose
+}
+
+test "a string that holds while the piano falls isn't blamed, and nor are its neighbors" {
+  piano = grand((string, day) => if "{string}" == "C4.1" { 0.0 } else { -6.0 * F64(day) })
+  expect slipping(piano).is_empty()
+}
+
+test "a bass section that falls as one isn't blamed, even at its edge" {
+  piano = grand((string, day) => if string.note <= 46 { -4.0 * F64(day) } else { 0.0 })
+  expect slipping(piano).is_empty()
+}
+
+test "lurching weather blames nobody, whichever strings are missed or retuned" (seed: u64) {
+  var rng = random.new(seed)
+  weather = List.filled_by(10, _ => 80.0 * rng.float() - 40.0)
+  piano = workshop.strings("C4-B4:2").map(string => {
+    retuned_at = morning(0) + 8h * rng.between(-8, 9) + 4h
+    var strikes = List<(Moment, F64)>()
+    for sweep, cents in weather {
+      at = morning(0) + 8h * sweep + 1m * rng.below(90)
+      if rng.chance(0.8) {
+        strikes.push((at, cents + if at < retuned_at { 25.0 } else { 0.0 }))
+      }
+    }
+
+    workshop.track(string, strikes, retuned_at)
+  })
+
+  expect slipping(piano).is_empty()
+}
+
+const c4 = StringId { note: 60, position: 1 }
+
+fn daily(cents: [F64]) -> List<(Moment, F64)> {
+  List.filled_by(cents.size, day => (morning(day), cents[day]))
+}
+
+fn steady(sections: Str) -> List<Track> {
+  workshop.strings(sections).map(string => workshop.track(string, daily([0.0, 0.0, 0.0])))
+}
+
+test "a string is slipping once it falls over two cents further than its neighbors" {
+  expect judge(workshop.track(c4, daily([0.0, -2.0])), steady("D4:3")) is :holding(_)
+  expect judge(workshop.track(c4, daily([0.0, -2.01])), steady("D4:3")) is :slipping(_)
+}
+
+test "pulling a string up without recording it doesn't hide a later slip" {
+  expect judge(workshop.track(c4, daily([-5.0, 0.0, -5.0])), steady("D4:3"))
+    == :slipping(Span { from: morning(1), to: morning(2), fall: 5, neighbors_fall: 0 })
+}
+
+test "a retuning isn't taken for drift, in a string or in its neighbors" {
+  noon = morning(0) + 4h
+  expect judge(workshop.track(c4, daily([20.0, 0.0, 0.0]), noon), steady("D4:3"))
+    == :holding(Span { from: morning(1), to: morning(2), fall: 0, neighbors_fall: 0 })
+
+  raised =
+    workshop.strings("D4:3").map(string => workshop.track(string, daily([-20.0, 0.0, 0.0]), noon))
+  expect judge(workshop.track(c4, daily([0.0, 0.0, 0.0])), raised) is :holding(_)
+}
+
+test "a judgment takes two days, and three strings of other notes within an octave" {
+  loose = workshop.track(c4, daily([0.0, -9.0]))
+  expect judge(loose, steady("C5:3")) is :slipping(_)
+  expect judge(loose, steady(each("C5:2", "C#5:3", "C4:4"))) == :unjudged
+
+  later = morning(0) + each(30m, 30h)
+  expect judge(workshop.track(c4, [(morning(0), 0.0), (later, -9.0)]), steady("D4:3")) == :unjudged
+}
