@@ -2,6 +2,8 @@
 // 2027-03-01T09:00:00Z.
 import tasks
 import server/scenarios { checkpoint, power_loss, send_sigterm, start, write_bytes }
+import ./keyboard { StringId }
+import ./workshop { morning }
 
 with scenarios
 
@@ -107,6 +109,73 @@ test "beats are predicted from the latest strikes, until a string is retuned" {
     expect send("tuner", "RETUNE p1 2027-02-01T08:03:00Z A4.2") == "OK"
     expect send("inspector", "BEATS p1") == "OK lines=1\nunchecked unison 1:1 A4 A4"
     expect send("inspector", "BEATS p2") == "ERR unknown_piano"
+  })
+}
+
+const small_list = "G4-A4:2"
+
+const clean_report =
+  "OK lines=1\nverdict passed slipping=0 rough=0 unmeasured=0 unjudged=0 unchecked=0"
+
+// Strikes each string of p1, which is out of tune by that many cents.
+fn sweep(at: Moment, cents_off: fn(StringId) -> F64) {
+  for string in workshop.strings(small_list) {
+    peaks = workshop.peaks(string.note, cents_off(string)).map(hz => hz.to_fixed(4)).join(" ")
+    expect send("rig", "STRIKE p1 {string} {at} {peaks}").starts_with("OK usable")
+  }
+}
+
+test "a loose string fails a sinking piano, which passes once it's retuned and seen to hold" {
+  with_server(() => {
+    expect send("rig", "PIANO p1 {small_list}") == "OK strings=6"
+    sweep(morning(0), _ => 0.0)
+    sweep(morning(1), string => if "{string}" == "A4.2" { -15.0 } else { -10.0 })
+    expect send("inspector", "REPORT p1") == """
+      OK lines=3
+      verdict failed slipping=1 rough=1 unmeasured=0 unjudged=0 unchecked=0
+      slipping A4.2 fell=15.00 neighbors_fell=10.00 days=1.0
+      rough unison 1:1 A4.1 A4.2 beats=-1.26 expected=0.00 cents=-5.00
+      """
+
+    expect send("tuner", "RETUNE p1 {morning(1) + 3h} A4.2") == "OK"
+    expect send("inspector", "REPORT p1") == """
+      OK lines=3
+      verdict incomplete slipping=0 rough=0 unmeasured=1 unjudged=0 unchecked=1
+      unmeasured A4.2
+      unchecked unison 1:1 A4 A4
+      """
+
+    sweep(morning(2), _ => -11.0)
+    expect send("inspector", "REPORT p1").ends_with("unjudged=1 unchecked=0\nunjudged A4.2")
+    sweep(morning(3), _ => -25.0)
+    power_loss()
+    start([])
+    expect send("after", "REPORT p1") == clean_report
+  })
+}
+
+test "whatever fails, a retuning is recorded for all of its strings or for none" {
+  with_server(() => {
+    expect send("rig", "PIANO p1 {small_list}") == "OK strings=6"
+    sweep(morning(0), _ => 0.0)
+    reply = simulate(() => send("rig", "RETUNE p1 {morning(1)} ALL"))
+    report = send("inspector", "REPORT p1")
+    expect report.contains(" unmeasured=6 ")
+      or (report.contains(" unmeasured=0 ") and reply != "OK")
+  })
+}
+
+test "when a rig and two tuners report at once, the times decide and not the order" {
+  with_server(() => {
+    expect send("rig", "PIANO p1 A4:1") == "OK strings=1"
+    requests = [
+      "RETUNE p1 {morning(2)} ALL",
+      "STRIKE p1 A4.1 {morning(1)} {a4_peaks}",
+      "RETUNE p1 {morning(0)} A4.1",
+    ]
+    replies = simulate(only: [], () => tasks.map_index(3, i => send("client-{i}", requests[i])))
+    expect replies == ["OK", "OK {a4_fit}", "OK"]
+    expect send("inspector", "REPORT p1").ends_with("\nunmeasured A4.1")
   })
 }
 

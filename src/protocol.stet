@@ -10,6 +10,7 @@ pub type Request =
   | piano(serial: Serial, strings: List<StringId>)
   | strike(serial: Serial, string: StringId, at: Moment, peaks: List<Hertz>)
   | retune(serial: Serial, at: Moment, scope: Scope)
+  | report(serial: Serial)
   | beats(serial: Serial)
   | history(serial: Serial, string: StringId)
 
@@ -23,9 +24,11 @@ pub fn parse(line: [u8]) -> Request {
     ["RETUNE", serial, at, "ALL"] => :retune(parse_serial(serial), parse_time(at), :whole_piano)
     ["RETUNE", serial, at, _, ..] =>
       :retune(parse_serial(serial), parse_time(at), :strings(words[3..].map(parse_string)))
+    ["REPORT", serial] => :report(parse_serial(serial))
     ["BEATS", serial] => :beats(parse_serial(serial))
     ["HISTORY", serial, string] => :history(parse_serial(serial), parse_string(string))
-    ["PIANO" | "STRIKE" | "RETUNE" | "BEATS" | "HISTORY", ..] => fail Rejection.bad_arguments
+    ["PIANO" | "STRIKE" | "RETUNE" | "REPORT" | "BEATS" | "HISTORY", ..] =>
+      fail Rejection.bad_arguments
     else => fail Rejection.unknown_command
   }
 }

@@ -1,4 +1,5 @@
 // The wording of replies. A listing is `OK lines=N`, followed by that many lines.
+import ./inspection { Report, Slip }
 import ./intervals { Beat, Interval }
 import ./keyboard { Note, note_name }
 import ./state { Strike }
@@ -12,7 +13,26 @@ pub fn history(note: Note, strikes: [(Moment, Strike)]) -> Text {
   }))
 }
 
+pub fn report(found: Report) -> Text {
+  verdict = "verdict {found.verdict().name} slipping={found.slipping.size} rough={found.rough.size}"
+    + " unmeasured={found.unmeasured.size} unjudged={found.unjudged.size}"
+    + " unchecked={found.unchecked.size}"
+  var lines: List<Text> = [verdict]
+  lines += found.slipping.map(describe_slip)
+  lines += found.rough.map(describe_interval)
+  lines += found.unmeasured.map(string => "unmeasured {string}")
+  lines += found.unjudged.map(string => "unjudged {string}")
+  lines += found.unchecked.map(describe_interval)
+  listing(lines)
+}
+
 pub fn beats(predicted: [Interval]) -> Text { listing(predicted.map(describe_interval)) }
+
+fn describe_slip(slip: Slip) -> Text {
+  span = slip.span
+  "slipping {slip.string} fell={span.fall} neighbors_fell={span.neighbors_fall}"
+    + " days={span.days().to_fixed(1)}"
+}
 
 fn describe_interval(interval: Interval) -> Text {
   kind = "{interval.kind.title} {interval.kind.partials.0}:{interval.kind.partials.1}"

@@ -5,6 +5,7 @@ import server/listener
 import server/rules
 import server/store
 import ./fitting
+import ./inspection
 import ./intervals
 import ./protocol { Request }
 import ./rejection { Rejection }
@@ -57,6 +58,11 @@ fn respond(request: Request) -> Text {
     :retune(serial, at, scope) => {
       database.change(rules.no_caller(), (state, tx) => state.retune(serial, scope, at, tx.now))
       "OK"
+    }
+    :report(serial) => {
+      report =
+        store.read_state(database.state(), state => inspection.inspect(state.tracks_of(serial)))
+      replies.report(report)
     }
     :beats(serial) => {
       predicted =
