@@ -7,8 +7,10 @@ import ./workshop { morning }
 
 with scenarios
 
+const token = "a-token-for-the-tests"
+
 fn with_server(scenario: fn()) {
-  scenarios.run(main, settings: ["--listen", "127.0.0.1:8090"], scenario)
+  scenarios.run(main, settings: ["--listen", "127.0.0.1:8090", "TOKENS=rig:{token}"], scenario)
 }
 
 // Sends a request on the named connection, which stays open. The reply is empty if none came.
@@ -16,11 +18,17 @@ fn send(connection: Str, request: Str) -> Text {
   write_bytes(connection, "{request}\n", 10s).bytes().utf8_lossy().trim_end()
 }
 
+fn sign_in(connections: [Str]) {
+  for connection in connections { expect send(connection, "AUTH {token}") == "OK" }
+}
+
 test "a piano's list is kept through a power failure, and can be repeated but not changed" {
   with_server(() => {
+    sign_in(["before"])
     expect send("before", "PIANO p1 A0-E1:1 F1-A#2:2 B2-C8:3") == "OK strings=230"
     power_loss()
     start([])
+    sign_in(["after"])
     expect send("after", "PIANO p1 A0-C8:1") == "ERR conflict"
     expect send("after", "PIANO p1 B2-C8:3 A0-E1:1 F1-A#2:2") == "OK strings=230"
   })
@@ -28,6 +36,7 @@ test "a piano's list is kept through a power failure, and can be repeated but no
 
 test "a bad list is refused, and the connection stays open" {
   with_server(() => {
+    sign_in(["rig"])
     expect send("rig", "PIANO p1") == "ERR bad_arguments"
     expect send("rig", "PIANO p/1 A0-C8:1") == "ERR bad_serial"
     expect send("rig", "PIANO p1 A0-C8") == "ERR bad_section"
@@ -37,6 +46,7 @@ test "a bad list is refused, and the connection stays open" {
 
 test "when two clients give one piano different lists at once, only one succeeds" {
   with_server(() => {
+    sign_in(["C4-B4:1", "C5-B5:1"])
     replies = simulate(only: [], () => {
       tasks.map(["C4-B4:1", "C5-B5:1"], list => send(list, "PIANO p1 {list}"))
     })
@@ -50,6 +60,7 @@ const a4_fit = "usable hz=440.00 cents=0.00 stiffness=0.00069995 partials=4 stra
 
 test "strikes are fitted, and are kept once each in the order of their times" {
   with_server(() => {
+    sign_in(["rig", "inspector"])
     expect send("rig", "PIANO p1 A0-C8:1") == "OK strings=88"
     for at in ["2027-02-02T08:00:00Z", "2027-02-02T09:00:00+01:00"] {
       expect send("rig", "STRIKE p1 A4.1 {at} {a4_peaks}") == "OK {a4_fit}"
@@ -67,6 +78,7 @@ test "strikes are fitted, and are kept once each in the order of their times" {
 
 test "a bad strike is refused, and isn't recorded" {
   with_server(() => {
+    sign_in(["rig"])
     expect send("rig", "PIANO p1 A0-C8:1") == "OK strings=88"
     at = "2027-02-01T08:00:00Z"
     expect send("rig", "STRIKE p1 A4.1") == "ERR bad_arguments"
@@ -86,6 +98,7 @@ test "a bad strike is refused, and isn't recorded" {
 
 test "a retuning names strings on the list, and can't be dated in the future" {
   with_server(() => {
+    sign_in(["tuner"])
     expect send("tuner", "PIANO p1 A0-C8:1") == "OK strings=88"
     at = "2027-02-01T08:00:00Z"
     expect send("tuner", "RETUNE p1 {at} A4.1 B4.1") == "OK"
@@ -99,6 +112,7 @@ test "a retuning names strings on the list, and can't be dated in the future" {
 
 test "beats are predicted from the latest strikes, until a string is retuned" {
   with_server(() => {
+    sign_in(["rig", "inspector", "tuner"])
     expect send("rig", "PIANO p1 A4:2") == "OK strings=2"
     _ = send("rig", "STRIKE p1 A4.1 2027-02-01T08:00:00Z {a4_peaks}")
     _ = send("rig", "STRIKE p1 A4.2 2027-02-01T08:02:00Z 441 882.925 1326.696 1773.230")
@@ -127,6 +141,7 @@ fn sweep(at: Moment, cents_off: fn(StringId) -> F64) {
 
 test "a loose string fails a sinking piano, which passes once it's retuned and seen to hold" {
   with_server(() => {
+    sign_in(["rig", "inspector", "tuner"])
     expect send("rig", "PIANO p1 {small_list}") == "OK strings=6"
     sweep(morning(0), _ => 0.0)
     sweep(morning(1), string => if "{string}" == "A4.2" { -15.0 } else { -10.0 })
@@ -150,15 +165,18 @@ test "a loose string fails a sinking piano, which passes once it's retuned and s
     sweep(morning(3), _ => -25.0)
     power_loss()
     start([])
+    sign_in(["after"])
     expect send("after", "REPORT p1") == clean_report
   })
 }
 
 test "whatever fails, a retuning is recorded for all of its strings or for none" {
   with_server(() => {
+    sign_in(["rig"])
     expect send("rig", "PIANO p1 {small_list}") == "OK strings=6"
     sweep(morning(0), _ => 0.0)
     reply = simulate(() => send("rig", "RETUNE p1 {morning(1)} ALL"))
+    sign_in(["inspector"])
     report = send("inspector", "REPORT p1")
     expect report.contains(" unmeasured=6 ")
       or (report.contains(" unmeasured=0 ") and reply != "OK")
@@ -167,6 +185,7 @@ test "whatever fails, a retuning is recorded for all of its strings or for none"
 
 test "when a rig and two tuners report at once, the times decide and not the order" {
   with_server(() => {
+    sign_in(["rig", "inspector", "client-0", "client-1", "client-2"])
     expect send("rig", "PIANO p1 A4:1") == "OK strings=1"
     requests = [
       "RETUNE p1 {morning(2)} ALL",
@@ -181,9 +200,11 @@ test "when a rig and two tuners report at once, the times decide and not the ord
 
 test "whatever fails, a confirmed strike is kept, and a retry doesn't add a second" {
   with_server(() => {
+    sign_in(["rig"])
     expect send("rig", "PIANO p1 A0-C8:1") == "OK strings=88"
     request = "STRIKE p1 A4.1 2027-02-01T08:00:00Z {a4_peaks}"
     reply = simulate(() => send("rig", request))
+    sign_in(["inspector", "retry"])
     if reply == "OK {a4_fit}" {
       expect send("inspector", "HISTORY p1 A4.1").starts_with("OK lines=1\n")
     }
@@ -191,12 +212,23 @@ test "whatever fails, a confirmed strike is kept, and a retry doesn't add a seco
     expect send("retry", request) == "OK {a4_fit}"
     power_loss()
     start([])
+    sign_in(["after"])
     expect send("after", "HISTORY p1 A4.1").starts_with("OK lines=1\n")
+  })
+}
+
+test "a client without a good token is cut off, and its requests aren't run" {
+  with_server(() => {
+    reply = write_bytes("stranger", each("", "AUTH\n", "AUTH guess\n") + "PIANO p1 A4:1\n", 10s)
+    expect reply.bytes() == "ERR not_signed_in\n" and reply.is_closed()
+    sign_in(["inspector"])
+    expect send("inspector", "REPORT p1") == "ERR unknown_piano"
   })
 }
 
 test "a line that isn't a command, or is too long, closes the connection" {
   with_server(() => {
+    sign_in(["stranger", "rambler"])
     stranger = write_bytes("stranger", "HELLO\nPIANO p1 A0-C8:1\n", 1s)
     expect stranger.bytes() == "ERR unknown_command\n" and stranger.is_closed()
 
@@ -207,6 +239,7 @@ test "a line that isn't a command, or is too long, closes the connection" {
 
 test "a shutdown doesn't wait for an idle client" {
   with_server(() => {
+    sign_in(["rig"])
     expect send("rig", "PIANO p1 A0-C8:1") == "OK strings=88"
     since = checkpoint()
     send_sigterm()

@@ -14,6 +14,12 @@ pub type Request =
   | beats(serial: Serial)
   | history(serial: Serial, string: StringId)
 
+// Parses a connection's first line.
+pub fn parse_token(line: [u8]) -> Text? {
+  ["AUTH", token] = (try line.utf8()).words().list() else return none
+  token
+}
+
 pub fn parse(line: [u8]) -> Request {
   text = line.utf8() else fail Rejection.unknown_command
   words = text.words().list()

@@ -1,6 +1,8 @@
 // Handles one connection. A write gets its reply only once it's on disk.
 import error
 import net
+import server/auth_throttle
+import server/config
 import server/listener
 import server/rules
 import server/store
@@ -20,7 +22,8 @@ pub const options: listener.Options = listener.Options {
   shutdown_timeout: 4s,
 }
 
-pub fn handle_connection(edit connection: listener.Connection) {
+pub fn handle_connection(edit connection: listener.Connection, tokens: config.Tokens) {
+  if not sign_in(edit connection, tokens) { return }
   loop {
     connection.mark_idle()  // A shutdown doesn't wait for a connection that is between requests.
     line = connection.read_line(max_line_size)
@@ -38,6 +41,23 @@ pub fn handle_connection(edit connection: listener.Connection) {
 
     connection.send("{reply}\n")
   }
+}
+
+// Whoever can record a retuning can clear a slipping string, so every client needs a token.
+fn sign_in(edit connection: listener.Connection, tokens: config.Tokens) -> Bool {
+  connection.mark_idle()
+  outcome = match protocol.parse_token(connection.read_line(max_line_size)) {
+    some(token) => auth_throttle.verify_token_text(connection.socket, token, tokens)
+    none => :invalid
+  }
+
+  connection.send(match outcome {
+    :valid(_) => "OK\n"
+    :invalid => "ERR not_signed_in\n"
+    :try_later => "ERR try_again\n"
+  })
+
+  outcome is :valid(_)
 }
 
 fn respond(request: Request) -> Text {

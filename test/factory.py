@@ -1,0 +1,112 @@
+#!/usr/bin/env python3
+"""Runs the built server as a factory would, with whole pianos, noisy rigs and a crash."""
+import math
+import os
+import random
+import socket
+import subprocess
+from concurrent.futures import ThreadPoolExecutor
+from contextlib import contextmanager
+from datetime import datetime, timedelta
+
+TOKEN = "a-token-for-the-tests"
+PORT = int(os.environ["PORT"])
+LETTERS = "C C# D D# E F F# G G# A A# B".split()
+
+
+@contextmanager
+def running_server():
+    server = subprocess.Popen(
+        [os.environ["PROGRAM"], "--listen", f"127.0.0.1:{PORT}"],
+        env={**os.environ, "TOKENS": f"rig:{TOKEN}", "DATA": "data"},
+        stdout=subprocess.PIPE,
+    )
+    try:
+        assert server.stdout.readline().startswith(b"listening")
+        yield server
+    finally:
+        server.kill()
+        server.wait()
+
+
+class Client:
+    def __init__(self):
+        self.socket = socket.create_connection(("127.0.0.1", PORT), timeout=120)
+        self.replies = self.socket.makefile()
+        assert self.send(f"AUTH {TOKEN}") == "OK"
+
+    def send(self, request):
+        self.socket.sendall(f"{request}\n".encode())
+        return self.replies.readline().rstrip()
+
+    def listing(self, request):
+        count = int(self.send(request).removeprefix("OK lines="))
+        return [self.replies.readline().rstrip() for _ in range(count)]
+
+    def strike(self, serial, string, days, peaks):
+        at = (datetime(2020, 1, 1, 23, 45) + timedelta(days=days)).isoformat()
+        return self.send(f"STRIKE {serial} {string} {at}Z " + " ".join(f"{hz:.4f}" for hz in peaks))
+
+
+def string_name(note, position):
+    return f"{LETTERS[note % 12]}{note // 12 - 1}.{position}"
+
+
+def partials(note, cents, stiffness, count):
+    first = 440 * 2 ** ((note - 69) / 12 + cents / 1200)
+    numbers = range(1, count + 1)
+    return [n * first * math.sqrt((1 + stiffness * n * n) / (1 + stiffness)) for n in numbers]
+
+
+def stiffness_of(note):
+    return math.exp(0.0926 * note - 13.64) + math.exp(-0.0847 * note - 6.5)
+
+
+def tuned_cents(note):
+    """A smooth stretch, as an electronic tuner gives, from 12 cents flat at A0 to 36 sharp at C8."""
+    return math.exp(0.09 * (note - 69)) + 0.08 * (note - 69) - 7 * math.exp((21 - note) / 9)
+
+
+def noisy_peaks(note, cents, rng):
+    """Has small errors, mains hum and a rattle, and nothing beyond the microphone's range."""
+    heard = [hz for hz in partials(note, cents, stiffness_of(note), 14) if 50 < hz < 16_000]
+    peaks = [hz * 2 ** (rng.gauss(0, 0.15) / 1200) for hz in heard]
+    peaks += [60, 120, 180, rng.uniform(100, heard[-1])]
+    rng.shuffle(peaks)
+    return peaks
+
+
+def sweep_grand(serial, loose):
+    """Strikes a grand on four nights, in which the weather moves all of it."""
+    rig, rng = Client(), random.Random(serial)
+    assert rig.send(f"PIANO {serial} A0-E1:1 F1-A#2:2 B2-C8:3") == "OK strings=230"
+    for day, weather in enumerate([0, -9, -7, -14]):
+        for note in range(21, 109):
+            for position in range(1, 2 + (note > 28) + (note > 46)):
+                string = string_name(note, position)
+                cents = tuned_cents(note) + weather - (1.2 * day if string in loose else 0)
+                reply = rig.strike(serial, string, day + note / 4000, noisy_peaks(note, cents, rng))
+                assert reply.startswith("OK usable"), (serial, string, reply)
+
+
+def main():
+    pianos = {"sound": [], "loose": ["A0.1", "F#3.2", "C8.3"], "unison": ["D5.1", "D5.2", "D5.3"]}
+    with running_server(), ThreadPoolExecutor() as pool:
+        list(pool.map(sweep_grand, pianos.keys(), pianos.values()))
+
+    # That server was killed, so this one starts from what it had saved.
+    with running_server() as server, ThreadPoolExecutor(100) as pool:
+        for serial, loose in pianos.items():
+            report = Client().listing(f"REPORT {serial}")
+            assert report[0].split()[1] == ("failed" if loose else "passed"), report
+            assert [line.split()[1] for line in report if line.startswith("slipping")] == loose
+
+        verdicts = pool.map(lambda _: Client().listing("REPORT sound")[0], range(100))
+        assert all(verdict.startswith("verdict passed") for verdict in verdicts)
+
+        server.terminate()
+        assert server.wait(20) == 0
+
+
+if __name__ == "__main__":
+    main()
