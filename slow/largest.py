@@ -1,0 +1,55 @@
+#!/usr/bin/env python3
+"""Times each command on the largest piano that the limits allow.
+
+Run it in an empty folder, with the built server's path in PROGRAM and a free port in PORT.
+"""
+import sys
+import time
+from concurrent.futures import ThreadPoolExecutor
+from pathlib import Path
+
+sys.path.insert(0, str(Path(__file__).resolve().parent.parent / "test"))
+from factory import Client, partials, running_server, stiffness_of, string_name, tuned_cents
+
+STRINGS = [(note, position) for note in range(12, 120) for position in range(1, 5)]
+
+
+def fill(string):
+    note, position = string
+    name, rig = string_name(note, position), Client()
+    series = partials(note, tuned_cents(note), min(stiffness_of(note), 0.04), 64)
+    peaks = [hz if hz <= 100_000 else 1 + index for index, hz in enumerate(series)]
+    for day in range(400):
+        assert rig.strike("large", name, day, peaks).startswith("OK usable"), name
+    assert rig.strike("large", name, 400, peaks) == "ERR too_many_strikes"
+
+
+def timed(title, work):
+    start = time.monotonic()
+    result = work()
+    print(f"{title}: {time.monotonic() - start:.3f} s", flush=True)
+    return result
+
+
+with running_server() as server, ThreadPoolExecutor(32) as pool:
+    client = Client()
+    assert client.send("PIANO large C0-B8:4") == "OK strings=432"
+    assert client.send("PIANO other C0-B8:4") == "OK strings=432"
+    timed("172,800 strikes", lambda: list(pool.map(fill, STRINGS)))
+
+    # Peaks that crowd around the low partials make the most proposals for the fit to try.
+    crowded = [hz + step / 1000 for hz in partials(21, 0, 0.0003, 10)[2:] for step in range(8)]
+    timed("a crowded STRIKE", lambda: client.strike("other", "A0.1", 0, crowded))
+
+    assert len(timed("HISTORY", lambda: client.listing("HISTORY large C0.1"))) == 400
+    assert timed("BEATS", lambda: client.listing("BEATS large"))
+    report = timed("REPORT", lambda: client.listing("REPORT large"))
+    assert " slipping=0 " in report[0] and " unmeasured=0 unjudged=0 " in report[0]
+
+    reports = pool.map(lambda _: Client().listing("REPORT large"), range(8))
+    time.sleep(1)
+    timed("STRIKE during eight REPORTs", lambda: client.strike("other", "A0.1", 1, []))
+    assert all(each == report for each in reports)
+
+    assert timed("RETUNE", lambda: client.send("RETUNE large 2022-01-01T00:00:00Z ALL")) == "OK"
+    assert " unmeasured=432 " in client.listing("REPORT large")[0]
