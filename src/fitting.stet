@@ -2,11 +2,13 @@
 //
 // A rig doesn't say which peak is which partial. Some partials are missing, and some peaks are
 // strays, which would drag a plain least-squares fit. So each pair of peaks that could be two low
-// partials proposes a string, and the proposal that explains the most peaks wins.
+// partials proposes a string, and the proposal with the fullest series of partials wins.
 import ./keyboard { Note }
+import ./lines { Line, Point }
 import ./overtones { Cents, Coefficient, Pitch, Stiffness, Tone, cents_between }
 
 const highest_partial = 32
+const longest_gap = 2  // How many high partials in a row may be missing.
 const refinements = 3
 
 pub type Hertz = F64 where 1.0 <= it <= 100_000.0
@@ -42,13 +44,16 @@ pub fn measure(note: Note, peaks: [Hertz]) -> Measurement? {
   var fits = List<Fit>()
   for low in guesses {
     for high in guesses {
-      if low.number < high.number and grow_fit(note, [low, high], distinct_peaks) is some(fit) {
-        if fit.is_convincing(register_of(note), distinct_peaks) { fits.push(fit) }
-      }
+      if low.number >= high.number { continue }
+      seed = lines.least_squares(points_of([low, high]))
+      if grow_fit(note, seed, distinct_peaks) is some(fit) { fits.push(fit) }
     }
   }
 
-  best = try fits.min_by(fit => (-fit.partials.size, fit.squared_error()))
+  // A proposal can win by bending to reach a stray far above the real partials. Starting again from
+  // the line that most of its partials agree on lets go of that one.
+  winner = try fits.min_by(fit => (-fit.support(), fit.squared_error()))
+  best = try grow_fit(note, lines.repeated_median(points_of(winner.partials)), distinct_peaks)
   if best.is_octave_below(note, distinct_peaks) { return none }
   Measurement { tone: try best.curve.tone(note), partials: best.partials.size }
 }
@@ -71,32 +76,31 @@ fn possible_low_partials(note: Note, peaks: [Hertz]) -> List<Partial> {
 }
 
 // Each round fits the partials found so far, which predicts the others well enough to find more.
-fn grow_fit(note: Note, seed: [Partial], peaks: [Hertz]) -> Fit? {
-  var curve = try fit_curve(note, seed), partials = List<Partial>()
+// Returns none unless that ends in a convincing fit.
+fn grow_fit(note: Note, seed: Line, peaks: [Hertz]) -> Fit? {
+  var curve = try curve_of(note, seed), partials = List<Partial>()
   for _ in 0..refinements {
     partials = curve.find_partials(note, peaks)
-    curve = try fit_curve(note, partials)
+    if partials.size < 2 { return none }
+    curve = try curve_of(note, lines.least_squares(points_of(partials)))
   }
 
-  Fit { curve, partials }
+  fit = Fit { curve, partials }
+  if fit.is_convincing(register_of(note), peaks) { fit } else { none }
 }
 
-// For a stiff string, (hz / n)^2 is a straight line in n^2, so this fits one by least squares.
-// Returns none unless the result could be a string of this note.
-fn fit_curve(note: Note, partials: [Partial]) -> Curve? {
-  if partials.size < 2 { return none }
-  points = partials.map(partial => {
+// For a stiff string, (hz / n)^2 is a straight line in n^2.
+fn points_of(partials: [Partial]) -> List<Point> {
+  partials.map(partial => {
     n = F64(partial.number)
-    (n * n, (partial.hz / n).powi(2))
+    Point { x: n * n, y: (partial.hz / n).powi(2) }
   })
+}
 
-  mean_x = points.sum(((x, _)) => x) / F64(points.size)
-  mean_y = points.sum(((_, y)) => y) / F64(points.size)
-  slope = points.sum(((x, y)) => (x - mean_x) * (y - mean_y))
-    / points.sum(((x, _)) => (x - mean_x).powi(2))
-  intercept = mean_y - slope * mean_x
+// Returns none unless a line through such points could be a string of this note.
+fn curve_of(note: Note, line: Line) -> Curve? {
+  Line { slope, intercept } = line
   if slope <= 0.0 or intercept <= 0.0 { return none }
-
   curve = Curve { first_hz: (intercept + slope).sqrt(), stiffness: slope / intercept }
   if curve.tone(note) is none { none } else { curve }
 }
@@ -113,6 +117,10 @@ fn Curve.tone(self, note: Note) -> Tone? {
 fn Curve.find_partials(self, note: Note, peaks: [Hertz]) -> List<Partial> {
   var partials = List<Partial>()
   for number in 1..=highest_partial {
+    // Once the series has died away, a lone peak further up is likelier to be a stray.
+    missing = number - 1 - (partials.last()?.number else 0)
+    if number > register_of(note).window and missing > longest_gap { break }
+
     predicted = @hz(number)
     next = peaks.partition_point(peak => peak < predicted)
     either_side = peaks[max(next - 1, 0)..].first_items(2)
@@ -128,6 +136,13 @@ fn Curve.hz(self, number: Int) -> F64 { @first_hz * overtones.partial_ratio(numb
 
 fn Curve.error_cents(self, partial: Partial) -> F64 {
   cents_between(@hz(partial.number), partial.hz)
+}
+
+// Each hole in a series counts against it, since a chance run of strays usually has some.
+fn Fit.support(self) -> Int {
+  extent = @partials[@partials.size - 1].number - @partials[0].number + 1
+  holes = extent - @partials.size
+  @partials.size - holes
 }
 
 fn Fit.squared_error(self) -> F64 {

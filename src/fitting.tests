@@ -31,6 +31,13 @@ test "a bass string is measured without its two lowest partials" {
   )
 }
 
+test "the series is followed past the partials that the hammer's position silences" {
+  series = workshop.partials(30, 5.0, 0.0002, 30)
+  found = measure(30, series[..7] + series[8..15] + series[17..23] + series[24..])
+  expect_tone(found, 5.0, 0.0002, 0.01, 0.001)
+  expect found?.partials == 26
+}
+
 test "phantom partials at twice a real one's frequency are discarded" {
   real = workshop.partials(33, 0.0, 0.0003, 16)
   phantoms = real[2..8].map(hz => Hertz(2.0 * hz))
@@ -58,6 +65,26 @@ test "a little error in each peak makes little error in the fit" (key: Key, seed
   heard =
     workshop.peaks(key, 4.0).map(hz => Hertz(hz * overtones.ratio_of(0.6 * rng.float() - 0.3)))
   expect_tone(measure(key, heard), 4.0, workshop.stiffness_of(key), 0.5, 0.12)
+}
+
+test "strays above the last partial don't bend a noisy fit toward themselves" {
+  note = Note(each(30, 50, 69, 86, 101))
+  var rng = random.new(2)
+  for _ in 0..300 {
+    real = workshop.peaks(note, 0.0).map(hz => Hertz(hz * overtones.ratio_of(0.3 * rng.normal())))
+    top = real[real.size - 1]
+    strays = List.filled_by(6, _ => Hertz(top * (1.01 + 3.0 * rng.float())))
+    clean = measure(note, real) else continue
+    found = measure(note, real + strays) else panic("the strays made it unusable")
+
+    // A stray that lands where one of the next partials would be can't be told from that partial.
+    next_partials = [1, 2, 3].map(step => clean.tone.partial_hz(note, real.size + step))
+    if strays.any(stray => next_partials.any(hz => cents_between(hz, stray).abs() <= 6.0)) {
+      expect (found.tone.pitch - clean.tone.pitch).abs() <= 1
+    } else {
+      expect found == clean
+    }
+  }
 }
 
 test "too few partials are unusable" {
