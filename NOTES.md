@@ -5,12 +5,28 @@ SPEC.md is a short brief, so these were decided without the owner.
 - **What else does passing take?** SPEC.md only asks for a usable measurement of every string. Here a piano also needs no rough interval, no slipping string, and enough strikes to judge both.
 - **Are the tolerances the factory's?** SPEC.md gives no numbers. Those in README.md come from common tuning practice, and have only met simulated pianos.
 - **Should a piano fail if all of it has gone flat?** Here it doesn't, since no string is at fault.
+- **Does the rig strike related strings within an hour, and is a piano still for that long?** Both are assumed. A slower rig leaves the piano incomplete. If a whole piano falls over 2 cents between a string's strike and its neighbors' in the same hour, that looks just like the string slipping.
+- **Should a wrong entry be correctable?** Nothing can be withdrawn, so nobody can pass a piano by dropping a string. A mistyped list needs a new serial, and a retuning is the only way to set aside a wrong strike.
 
 ## Rules that always hold
 1. A whole piano drifting together is never blamed on individual strings.
 2. Drift is never measured across a recorded retuning.
 3. A piano can't pass until every string on its list has a usable measurement.
 4. A piano with a rough interval or a slipping string doesn't pass.
-5. Stray peaks don't change a string's measurement.
+5. Stray peaks don't change a string's measurement, unless they land where its overtones could be.
 6. Beats come from the strings' own overtones, so a well-stretched piano isn't called rough.
 7. Nothing that the server has confirmed is lost, and sending it again doesn't count it twice.
+
+## Other rules
+- Every token may use every command.
+- Strikes and retunings take effect by their times, in whatever order they arrive. A strike at the very time of a retuning counts as before it.
+- A time more than 5 minutes ahead of the server's clock is refused.
+- A second list for a serial, or a second strike of a string at the same time, is refused unless it's the same as the first.
+- A verdict is worked out afresh for each report, so a later strike or retuning can take a pass away.
+- A string that rises against its neighbors isn't slipping, though its intervals may be rough.
+- A piano can't pass if one of its strings has fewer than three strings of other notes within an octave.
+- A peak is a stray if it's over 3 cents from every partial, or 1.5 cents from C6 up. So is one beyond the 32nd partial, or a high one that follows three missing partials.
+- A strike is unusable if it sounds like the octave below, or its stiffness is under 0.00001, as hum's is. The most stiffness allowed is 0.002 below C3, 0.01 below C6 and 0.05 from there up.
+- The rig is trusted to name the string that it struck. The next key's sound is taken for a string that's a semitone out.
+- A serial is 1 to 64 letters, digits, dots, hyphens or underscores. A line has at most 4,096 bytes, a strike at most 64 peaks from 1 to 100,000 Hz, and a string at most 400 strikes.
+- A connection is closed after 30 idle minutes, or if a line takes over 30 seconds to arrive.
