@@ -20,6 +20,7 @@ pub const options: listener.Options = listener.Options {
   idle_timeout: 30m,
   request_read_timeout: 30s,
   shutdown_timeout: 4s,
+  memory_per_connection: 1 << 20,  // A report holds all of a piano's readings.
 }
 
 pub fn handle_connection(edit connection: listener.Connection, tokens: config.Tokens) {
