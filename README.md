@@ -24,7 +24,7 @@ In this bash session, a four-string piano sinks by 4 cents overnight, and its A4
     STRIKE demo A4.1 2027-01-05T08:00:30Z 60 437.47 875.85 1100 1316.07 1759.02
     REPORT demo
     END
-    head -n 14 <&3 | tail -n 5
+    head -n 17 <&3 | tail -n 8
 
 It prints the replies to the last strike and to the report:
 
@@ -33,6 +33,9 @@ It prints the replies to the last strike and to the report:
     verdict failed slipping=1 rough=1 unmeasured=0 unjudged=3 unchecked=0
     slipping A4.1 fell=9.99 neighbors_fell=4.01 days=1.0
     rough fifth 3:2 D4.1 A4.1 beats=-4.50 expected=-0.99 cents=-6.92
+    unjudged D4.1
+    unjudged D4.2
+    unjudged D4.3
 
 ## The protocol
 A request is one line of words, and its reply begins with `OK` or `ERR`. A listing is `OK lines=N`, followed by that many lines.
