@@ -5,7 +5,8 @@ SPEC.md is a short brief, so these were decided without the owner.
 - **What else does passing take?** SPEC.md only asks for a usable measurement of every string. Here a piano also needs no rough interval, no slipping string, and enough strikes to judge both.
 - **Are the tolerances the factory's?** SPEC.md gives no numbers. Those in README.md come from common tuning practice, and have only met simulated pianos.
 - **Should a piano fail if all of it has gone flat?** Here it doesn't, since no string is at fault.
-- **Does the rig strike related strings within an hour, and is a piano still for that long?** Both are assumed. A slower rig leaves the piano incomplete. If a whole piano falls over 2 cents between a string's strike and its neighbors' in the same hour, that looks just like the string slipping.
+- **How fast can a whole piano move?** Up to 20 cents an hour is allowed for. Some limit is needed, since a piano that jumps just as one string is struck looks exactly like that string slipping. A higher one would leave more real slips unjudged.
+- **Does the rig strike related strings within an hour?** That's assumed, and a slower rig leaves the piano incomplete. Strings are cleared as if they'd been struck at once, so a piano that rises between their strikes can hide that much of a slip.
 - **Should a wrong entry be correctable?** Nothing can be withdrawn, so nobody can pass a piano by dropping a string. A mistyped list needs a new serial, and a retuning is the only way to set aside a wrong strike.
 
 ## Rules that always hold
@@ -23,6 +24,7 @@ SPEC.md is a short brief, so these were decided without the owner.
 - A time more than 5 minutes ahead of the server's clock is refused.
 - A second list for a serial, or a second strike of a string at the same time, is refused unless it's the same as the first.
 - A verdict is worked out afresh for each report, so a later strike or retuning can take a pass away.
+- A fall that the whole piano might explain keeps a string unjudged until a later sweep settles it. If it's the earlier of the two strikes that was far from the neighbors', that can take a retuning.
 - A string that rises against its neighbors isn't slipping, though its intervals may be rough.
 - A piano can't pass if one of its strings has fewer than three strings of other notes within an octave.
 - A peak is a stray if it's over 3 cents from every partial, or 1.5 cents from C6 up. So is one beyond the 32nd partial, or a high one that follows three missing partials.

@@ -57,12 +57,14 @@ A write is on disk before its `OK`, and any request can safely be sent twice. So
 ## Reading a report
 A piano has `failed` if anything is slipping or rough. Otherwise it's `incomplete` if any other line follows the verdict, and has `passed` if none does. Only a string's strikes since its latest retuning count. **Strings are compared only by strikes within an hour of each other,** so after a retuning, sweep the whole piano on two more days.
 
+The whole piano moves within that hour too, so it's allowed a cent for every 3 minutes between two strings' strikes. A difference that this could explain neither blames a string nor clears it. That makes no difference in a sweep at 10 seconds a string, but it does for a slow rig, or a string that's struck again much later.
+
 | Line | Meaning |
 |-|-|
-| `slipping` | Between its latest strike and one at least 12 hours earlier, the string fell over 2 cents further than the median of its neighbors. Those are the nearest 12 strings of other notes, within an octave, that were struck at both times. |
+| `slipping` | Between its latest strike and one at least 12 hours earlier, the string fell over 2 cents further than the median of its neighbors. Those are the nearest 12 strings of other notes, within an octave, that were struck at both times. Against most of them, it also fell further than the piano could have moved between its strikes and theirs. |
 | `rough` | The interval is further from equal temperament than the table below allows, at the partials that beat. The line names its worst two strings. `beats` and `expected` are per second, and negative if the interval is narrow. |
 | `unmeasured` | The string has no strike that counts, or its latest was unusable. |
-| `unjudged` | The string doesn't yet have two such strikes in common with three neighbors. |
+| `unjudged` | The string doesn't yet have two such strikes in common with three neighbors, or it fell too far but the whole piano's movement could explain that. |
 | `unchecked` | One of the interval's strings is unmeasured, or their latest strikes are over an hour apart. |
 
 | Interval | Partials | Lower note | Tolerance in cents |

@@ -2,7 +2,8 @@
 //
 // A piano doesn't drift at a steady rate, so rates over different days can't be compared. A string
 // that missed a day, or was retuned, would stand out for no fault of its own. So a string's fall is
-// only ever set against its neighbors' falls between the same two times.
+// only ever set against its neighbors' falls between the same two times. Those times are never
+// quite the same, so a string isn't blamed for what the whole piano could have done in between.
 import ./overtones { Cents }
 import ./tracks { Reading, Track }
 
@@ -16,6 +17,11 @@ const max_neighbors = 12
 pub data Span { from: Moment, to: Moment, fall: Cents, neighbors_fall: Cents }
 
 pub type Drift = unjudged | holding(Span) | slipping(Span)
+
+// A neighbor's fall, and the time between its strikes and the string's, at both ends together.
+data Witness { fall: Cents, time_apart: Duration }
+
+data Comparison { span: Span, has_slipped: Bool }
 
 pub fn Span.excess(self) -> Cents { @fall - @neighbors_fall }
 
@@ -56,9 +62,13 @@ pub fn judge(track: Track, piano: [Track]) -> Drift {
 
   latest = track.latest else return :unjudged
   neighbors = nearest_first(track, piano)
-  spans = track.readings.filter_map(start => compare(start, latest, neighbors))
-  worst = spans.max_by(span => span.excess()) else return :unjudged
-  if worst.excess() > tolerance { :slipping(worst) } else { :holding(worst) }
+  comparisons = track.readings.filter_map(start => compare(start, latest, neighbors))
+  worst =
+    comparisons.max_by(found => (found.has_slipped, found.span.excess())) else return :unjudged
+  if worst.has_slipped { return :slipping(worst.span) }
+
+  // A fall that the whole piano might explain doesn't clear the string either.
+  if worst.span.excess() > tolerance { :unjudged } else { :holding(worst.span) }
 }
 
 // The note's own strings are left out, so that a unison that slips as one can't vouch for itself.
@@ -73,8 +83,8 @@ fn nearest_first(track: Track, piano: [Track]) -> List<Track> {
 fn semitones_apart(one: Track, other: Track) -> Int { (one.string.note - other.string.note).abs() }
 
 // Returns none if the readings are too close, or too few neighbors were struck with both.
-fn compare(start: Reading, end: Reading, neighbors: [Track]) -> Span? {
-  claim if result is some(span) {
+fn compare(start: Reading, end: Reading, neighbors: [Track]) -> Comparison? {
+  claim if result?.span is some(span) {
     span.from == start.at
       and span.to == end.at
       and span.to - span.from >= 12h
@@ -82,34 +92,45 @@ fn compare(start: Reading, end: Reading, neighbors: [Track]) -> Span? {
   }
 
   spec all_moved_alike = every other in neighbors { moved_alike(start, end, other) }
-  claim if all_moved_alike and result is some(span) { span.fall - span.neighbors_fall <= 2 }
+  claim if all_moved_alike and result is some(found) { not found.has_slipped }
 
   if end.at - start.at < min_span { return none }
-  var falls = List<Cents>()
-  for neighbor in neighbors {
-    invariant if all_moved_alike {
-      every fall in falls { start.tone.pitch - end.tone.pitch - fall <= 2 }
-    }
-
-    if falls.size == max_neighbors { break }
-    if fall_between(neighbor, start.at, end.at) is some(fall) { falls.push(fall) }
-  }
-
-  if falls.size < min_neighbors { return none }
+  witnesses = nearest_witnesses(neighbors, start.at, end.at)
+  if witnesses.size < min_neighbors { return none }
 
   // A median ignores a few neighbors that slip too. The upper one also clears a string at the edge
   // of a section that moves as one, where half of its neighbors move with it.
-  median = falls.sorted()[falls.size / 2]
-  Span {
-    from: start.at,
-    to: end.at,
-    fall: start.tone.pitch - end.tone.pitch,
-    neighbors_fall: median,
+  median = witnesses.map(witness => witness.fall).sorted()[witnesses.size / 2]
+  fall = start.tone.pitch - end.tone.pitch
+  Comparison {
+    span: Span { from: start.at, to: end.at, fall, neighbors_fall: median },
+    has_slipped: witnesses.count(witness => witness.shows_slip(fall)) > witnesses.size / 2,
   }
 }
 
-fn fall_between(track: Track, from: Moment, to: Moment) -> Cents? {
-  start = try track.reading_near(from)
-  end = try track.reading_near(to)
-  start.tone.pitch - end.tone.pitch
+fn Witness.shows_slip(self, fall: Cents) -> Bool {
+  fall - @fall > tolerance and not tracks.could_drift(fall - @fall, @time_apart)
+}
+
+fn nearest_witnesses(neighbors: [Track], from: Moment, to: Moment) -> List<Witness> {
+  claim every witness in result {
+    any neighbor in neighbors { witness_of(neighbor, from, to) == witness }
+  }
+
+  var witnesses = List<Witness>()
+  for neighbor in neighbors {
+    if witnesses.size == max_neighbors { break }
+    if witness_of(neighbor, from, to) is some(witness) { witnesses.push(witness) }
+  }
+
+  witnesses
+}
+
+fn witness_of(neighbor: Track, from: Moment, to: Moment) -> Witness? {
+  start = try neighbor.reading_near(from)
+  end = try neighbor.reading_near(to)
+  Witness {
+    fall: start.tone.pitch - end.tone.pitch,
+    time_apart: (start.at - from).abs() + (end.at - to).abs(),
+  }
 }

@@ -91,3 +91,47 @@ test "a judgment takes two days, and three strings of other notes within an octa
   later = morning(0) + each(30m, 30h)
   expect judge(workshop.track(c4, [(morning(0), 0.0), (later, -9.0)]), steady("D4:3")) == :unjudged
 }
+
+// How far a grand has moved, if it moves at that rate from the start of its third sweep.
+fn moved(cents_an_hour: F64, at: Moment) -> F64 {
+  cents_an_hour * max(at - morning(2), 0s).float_seconds() / 3_600.0
+}
+
+// Such a grand, with one string struck again 58 minutes after that sweep began.
+fn moving_grand(cents_an_hour: F64, struck_again: Str, slip: F64 = 0.0) -> List<Track> {
+  var piano = List<Track>()
+  for index, string in workshop.strings(workshop.grand) {
+    var strikes =
+      [0, 1, 2].map(day => morning(day) + 10s * index).map(at => (at, moved(cents_an_hour, at)))
+    again = morning(2) + 58m
+    if "{string}" == struck_again { strikes.push((again, moved(cents_an_hour, again) - slip)) }
+    piano.push(workshop.track(string, strikes))
+  }
+
+  piano
+}
+
+test "a string that's struck again isn't blamed for what the whole piano did meanwhile" {
+  piano = moving_grand(each(-4.0, -19.9, 19.9), each("A0.1", "F#1.1", "C8.3"))
+  expect slipping(piano).is_empty()
+}
+
+test "but it isn't cleared either, and it's blamed if the piano couldn't have fallen so far" {
+  expect judge(moving_grand(-4.0, "F#1.1")[10], moving_grand(-4.0, "")) == :unjudged
+  expect slipping(moving_grand(-4.0, "F#1.1", slip: 20.0)) == ["F#1.1"]
+}
+
+test "the piano may move a cent for each three minutes between the strikes, at both ends" {
+  (early, late) = each((0m, 15m), (-15m, 0m), (6m, -9m))
+  fallen = each(2.0, 2.01, 5.0, 5.01)
+  track = workshop.track(c4, [(morning(0) + early, 0.0), (morning(1) + late, -fallen)])
+  drift = judge(track, steady("D4:3"))
+  expect (drift is :holding(_)) == (fallen <= 2.0)
+  expect (drift is :slipping(_)) == (fallen > 5.0)
+}
+
+test "a fall that's in doubt doesn't hide a smaller one that isn't" {
+  track = workshop.track(c4, [(morning(0) + 1h, 9.0), (morning(1), 3.0), (morning(2), 0.0)])
+  expect judge(track, steady("D4:3"))
+    == :slipping(Span { from: morning(1), to: morning(2), fall: 3, neighbors_fall: 0 })
+}

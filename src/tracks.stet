@@ -1,13 +1,21 @@
 // What's known of a string since it was last retuned. Beats and drift are worked out from tracks
 // alone, so neither can reach back across a retuning.
 import ./keyboard { StringId }
-import ./overtones { Tone }
+import ./overtones { Cents, Tone }
 
 // Different strings are compared only by strikes this close in time, since the whole piano moves.
 const comparison_window = 1h
 
 pub fn are_together(a: Moment, b: Moment) -> Bool {
   -comparison_window <= a - b <= comparison_window
+}
+
+// It moves within that hour too, by up to 20 cents. A smaller difference between two strings may
+// only show that they were struck at different times, so nothing is blamed for it.
+const time_to_drift_a_cent = 3m
+
+pub fn could_drift(cents: Cents, time: Duration) -> Bool {
+  time_to_drift_a_cent / 100 * cents.units <= time
 }
 
 pub data Reading { at: Moment, tone: Tone }
