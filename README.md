@@ -62,10 +62,10 @@ The whole piano moves within that hour too, so it's allowed a cent for every 3 m
 | Line | Meaning |
 |-|-|
 | `slipping` | Between its latest strike and one at least 12 hours earlier, the string fell over 2 cents further than the median of its neighbors. Those are the nearest 12 strings of other notes, within an octave, that were struck at both times. Against most of them, it also fell further than the piano could have moved between its strikes and theirs. |
-| `rough` | The interval is further from equal temperament than the table below allows, at the partials that beat. The line names its worst two strings. `beats` and `expected` are per second, and negative if the interval is narrow. |
+| `rough` | The interval is further from equal temperament than the table below allows, at the partials that beat, and than the piano could have moved between the strikes. The line names its worst two strings. `beats` and `expected` are per second, and negative if the interval is narrow. |
 | `unmeasured` | The string has no strike that counts, or its latest was unusable. |
 | `unjudged` | The string doesn't yet have two such strikes in common with three neighbors, or it fell too far but the whole piano's movement could explain that. |
-| `unchecked` | One of the interval's strings is unmeasured, or their latest strikes are over an hour apart. |
+| `unchecked` | One of the interval's strings is unmeasured, or their latest strikes are over an hour apart, or the whole piano's movement could explain its error. |
 
 | Interval | Partials | Lower note | Tolerance in cents |
 |-|-|-|-|

@@ -1,6 +1,6 @@
 import random
 import ./keyboard { StringId }
-import ./workshop { morning }
+import ./workshop { morning, moving_grand }
 
 // A grand that was swept on three mornings, at ten seconds a string.
 fn grand(cents_off: fn(StringId, Int) -> F64) -> List<Track> {
@@ -90,25 +90,6 @@ test "a judgment takes two days, and three strings of other notes within an octa
 
   later = morning(0) + each(30m, 30h)
   expect judge(workshop.track(c4, [(morning(0), 0.0), (later, -9.0)]), steady("D4:3")) == :unjudged
-}
-
-// How far a grand has moved, if it moves at that rate from the start of its third sweep.
-fn moved(cents_an_hour: F64, at: Moment) -> F64 {
-  cents_an_hour * max(at - morning(2), 0s).float_seconds() / 3_600.0
-}
-
-// Such a grand, with one string struck again 58 minutes after that sweep began.
-fn moving_grand(cents_an_hour: F64, struck_again: Str, slip: F64 = 0.0) -> List<Track> {
-  var piano = List<Track>()
-  for index, string in workshop.strings(workshop.grand) {
-    var strikes =
-      [0, 1, 2].map(day => morning(day) + 10s * index).map(at => (at, moved(cents_an_hour, at)))
-    again = morning(2) + 58m
-    if "{string}" == struck_again { strikes.push((again, moved(cents_an_hour, again) - slip)) }
-    piano.push(workshop.track(string, strikes))
-  }
-
-  piano
 }
 
 test "a string that's struck again isn't blamed for what the whole piano did meanwhile" {

@@ -36,3 +36,10 @@ test "a known fault fails a piano that's still incomplete" {
   piano[0].add_strike(morning(0) + 1m, workshop.tone(-30.0, 0.0003))
   expect inspect(piano).verdict() == :failed
 }
+
+test "a falling grand with one string struck again has no fault, and only that string is in doubt" {
+  expect inspect(workshop.moving_grand(-4.0, "")).verdict() == :passed
+  report = inspect(workshop.moving_grand(-4.0, "F#1.1"))
+  expect report.verdict() == :incomplete
+  expect report.unjudged.map(string => "{string}") == ["F#1.1"]
+}

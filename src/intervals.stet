@@ -26,10 +26,11 @@ pub data Beat {
   rate: F64,
   expected_rate: F64,  // Equal temperament makes all but unisons and octaves beat on purpose.
   error: Cents,        // How far the upper string is above the pitch that would beat as expected.
+  time_apart: Duration,
 }
 
-// The beat is that of the two strings with the largest error. An interval is unchecked if some pair
-// of its strings can't be compared, and no other pair is rough.
+// The beat is that of the worst two strings. An interval is unchecked if no pair of its strings is
+// rough, but one can't be compared, or has an error that the whole piano's drift might explain.
 pub type Sound = smooth(Beat) | rough(Beat) | unchecked
 
 pub data Interval { kind: Kind, lower: Note, upper: Note, sound: Sound }
@@ -61,9 +62,14 @@ pub fn predict(piano: [Track]) -> List<Interval> {
 
 fn judge(kind: Kind, beats: [Beat?]) -> Sound {
   known = beats.filter_map(beat => beat)
-  worst = known.max_by(beat => beat.error.abs()) else return :unchecked
-  if worst.error.abs() > kind.tolerance { return :rough(worst) }
-  if known.size < beats.size { :unchecked } else { :smooth(worst) }
+  worst = known.max_by(beat => (beat.is_rough(kind), beat.error.abs())) else return :unchecked
+  if worst.is_rough(kind) { return :rough(worst) }
+  is_settled = known.size == beats.size and worst.error.abs() <= kind.tolerance
+  if is_settled { :smooth(worst) } else { :unchecked }
+}
+
+fn Beat.is_rough(self, kind: Kind) -> Bool {
+  @error.abs() > kind.tolerance and not tracks.could_drift(@error.abs(), @time_apart)
 }
 
 // Returns none unless both strings were last measured together. Otherwise the whole piano's drift
@@ -85,5 +91,6 @@ fn beat_between(kind: Kind, lower: Track, upper: Track) -> Beat? {
     expected_rate: expected_hz - lower_hz,
     error: Cents.from_float(overtones.cents_between(expected_hz, upper_hz), :half_even)
       else panic("a tone's partials are positive and finite"),
+    time_apart: (high.at - low.at).abs(),
   }
 }

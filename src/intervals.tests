@@ -79,3 +79,20 @@ test "a unison is unchecked if one string is unmeasured, or was struck at anothe
   unison = [struck_once("A4.1", 0.0, 0.0007), struck_once("A4.2", 0.0, 0.0007), third]
   expect predict(unison).map(interval => interval.sound) == [:unchecked]
 }
+
+test "a unison is unchecked, and not rough, if the whole piano could have moved that far" {
+  cents = each(2.0, 2.01, 5.0, 5.01)
+  (first, second) = (StringId { note: 69, position: 1 }, StringId { note: 69, position: 2 })
+  sound = predict([
+    workshop.track(first, [(morning(0), 0.0)]),
+    workshop.track(second, [(morning(0) + each(-15m, 15m), cents * each(-1.0, 1.0))]),
+  ])[0].sound
+  expect (sound is :smooth(_)) == (cents <= 2.0)
+  expect (sound is :rough(_)) == (cents > 5.0)
+}
+
+test "a pair of strings that's in doubt doesn't hide a rough one" {
+  late = workshop.track(StringId { note: 69, position: 3 }, [(morning(0) + 1h, -9.0)])
+  expect rough([struck_once("A4.1", 0.0, 0.0007), struck_once("A4.2", 3.0, 0.0007), late])
+    == ["unison A4.1 A4.2"]
+}

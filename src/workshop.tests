@@ -70,3 +70,22 @@ pub fn track(string: StringId, strikes: [(Moment, F64)], retuned_at: Moment? = n
 
   made
 }
+
+// How far a grand has moved, if it moves at that rate from the start of its third sweep.
+fn moved(cents_an_hour: F64, at: Moment) -> F64 {
+  cents_an_hour * max(at - morning(2), 0s).float_seconds() / 3_600.0
+}
+
+// Such a grand, with one string struck again 58 minutes after that sweep began.
+pub fn moving_grand(cents_an_hour: F64, struck_again: Str, slip: F64 = 0.0) -> List<Track> {
+  var piano = List<Track>()
+  for index, string in strings(grand) {
+    var strikes =
+      [0, 1, 2].map(day => morning(day) + 10s * index).map(at => (at, moved(cents_an_hour, at)))
+    again = morning(2) + 58m
+    if "{string}" == struck_again { strikes.push((again, moved(cents_an_hour, again) - slip)) }
+    piano.push(track(string, strikes))
+  }
+
+  piano
+}
