@@ -31,10 +31,13 @@ pub const database = saved_state.Database<State>.new()
 pub State is saved_state.Stored {
   fn rules(before: State, after: State, edit tx: saved_state.Tx) {
     lists_are_fixed = after.pianos.all_old_rows(before.pianos, _ => false)
-    tx.guard_rule("a piano's list of strings never changes", lists_are_fixed)
+    kept_lists_are_fixed = tx.keeps_rule("a piano's list of strings never changes", lists_are_fixed)
+    proved require kept_lists_are_fixed
 
     strikes_are_fixed = after.strikes.all_old_rows(before.strikes, _ => false)
-    tx.guard_rule("a strike is never changed or removed", strikes_are_fixed)
+    kept_strikes_are_fixed =
+      tx.keeps_rule("a strike is never changed or removed", strikes_are_fixed)
+    proved require kept_strikes_are_fixed
 
     retunings_advance = after.retunings.all_changes(
       before.retunings,
@@ -44,12 +47,20 @@ pub State is saved_state.Stored {
         (none, _) => true
       },
     )
-    tx.guard_rule("a retuning is only ever replaced by a later one", retunings_advance)
+    kept_retunings_advance =
+      tx.keeps_rule("a retuning is only ever replaced by a later one", retunings_advance)
+    proved require kept_retunings_advance
   }
 }
 
 // Adding a piano again with the same list does nothing, so a client can safely retry.
 pub fn State.add_piano(edit self, serial: Serial, strings: List<StringId>) {
+  claim fails == ((old @pianos).row(serial) is some(piano) and piano.strings != strings)
+  claim if succeeds { @pianos.row(serial)?.strings == strings }
+  claim every other: Serial {
+    if other != serial { @pianos.row(other) == (old @pianos).row(other) }
+  }
+
   match @pianos.get(serial) {
     some(piano) => if piano.strings != strings { fail Rejection.conflict }
     none => @pianos.insert(serial, Piano { strings })
@@ -65,6 +76,23 @@ pub fn State.add_strike(
   strike: Strike,
   now: Moment,
 ) {
+  // A strike is accepted unless there's a reason to refuse it.
+  spec key = (serial, string, at)
+  spec earlier = (old @strikes).row(key)
+  claim succeeds
+    == (@is_listed(serial, string) and at <= now + 5m and match earlier {
+      some(recorded) => recorded.peaks == strike.peaks
+      none => (old @strikes).count_in(:under((serial, string))) < 400
+    })
+
+  // It's then stored under its own string and time, unless it's a repeat.
+  claim if succeeds and earlier is none {
+    identical(@strikes.row(key), some(strike)) and @strikes.differs_only_at(old @strikes, key)
+  }
+
+  claim if fails or earlier is not none { identical(@strikes, old @strikes) }
+  claim identical(self, State { ..old self, strikes: @strikes })
+
   @check_listed(serial, string)
   check_not_future(at, now)
   if @strikes.get((serial, string, at)) is some(recorded) {
@@ -80,6 +108,27 @@ pub fn State.add_strike(
 }
 
 pub fn State.retune(edit self, serial: Serial, scope: Scope, at: Moment, now: Moment) {
+  claim succeeds
+    == (at <= now + 5m
+      and @pianos.row(serial) is some(piano)
+      and if scope is :strings(named) {
+        every string in named { piano.strings.has(string) }
+      })
+
+  // Each string that it names gets the later of its two times, and no other string's time changes.
+  claim every piano: Serial {
+    every string: StringId {
+      was = (old self).retuned_at(piano, string)
+      is_retuned = succeeds
+        and piano == serial
+        and @is_listed(serial, string)
+        and if scope is :strings(named) { named.has(string) }
+      @retuned_at(piano, string) == if is_retuned { later_of(was, at) } else { was }
+    }
+  }
+
+  claim identical(self, State { ..old self, retunings: @retunings })
+
   check_not_future(at, now)
   listed = @strings_of(serial)
   retuned = match scope {
@@ -88,11 +137,29 @@ pub fn State.retune(edit self, serial: Serial, scope: Scope, at: Moment, now: Mo
   }
 
   if not retuned.all(string => listed.has(string)) { fail Rejection.unlisted_string }
-  for string in retuned {
+  for done, string in retuned {
+    invariant every piano: Serial {
+      every other: StringId {
+        was = (old self).retuned_at(piano, other)
+        is_retuned = piano == serial and retuned[..done].has(other)
+        @retuned_at(piano, other) == if is_retuned { later_of(was, at) } else { was }
+      }
+    }
+
     // Retunings may arrive in any order too.
     if @retunings.get((serial, string)) is some(recorded) and recorded.at >= at { continue }
     @retunings.put((serial, string), Retuning { at })
   }
+}
+
+spec fn later_of(recorded: Moment?, at: Moment) -> Moment? { max(recorded else at, at) }
+
+pub spec fn State.is_listed(self, serial: Serial, string: StringId) -> Bool {
+  @pianos.row(serial) is some(piano) and piano.strings.has(string)
+}
+
+pub spec fn State.retuned_at(self, serial: Serial, string: StringId) -> Moment? {
+  @retunings.row((serial, string))?.at
 }
 
 // Returns a track for each string on a piano's list, whether or not it has been struck.

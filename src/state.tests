@@ -57,3 +57,32 @@ test "a piano doesn't see the strikes of one whose serial begins with its own" {
   state.add_strike("p10", a4, hour(0), sounded(), hour(9))
   expect state.tracks_of("p1")[0].readings.is_empty()
 }
+
+// Returns whether the rules allow a change to a piano with one strike and one retuning.
+fn allows(change: fn(edit State)) -> Bool {
+  var before = State {}
+  before.pianos.put("p1", Piano { strings: [a4] })
+  before.strikes.put(("p1", a4, hour(1)), silence)
+  before.retunings.put(("p1", a4), Retuning { at: hour(1) })
+  var after = copy before, tx = saved_state.fake_tx("", hour(9))
+  change(edit after)
+  saved_state.run_rules(before, after, edit tx)
+  tx.broken_rule is none
+}
+
+test "the store refuses to change or remove a list" {
+  expect not allows((edit state) => state.pianos.put("p1", Piano { strings: [b4] }))
+  expect not allows((edit state) => state.pianos.remove("p1"))
+}
+
+test "the store refuses to change or remove a strike" {
+  expect not allows((edit state) => state.strikes.put(("p1", a4, hour(1)), sounded()))
+  expect not allows((edit state) => state.strikes.remove(("p1", a4, hour(1))))
+}
+
+test "the store refuses to move a retuning back or remove it" {
+  at = each(0, 2)
+  expect allows((edit state) => state.retunings.put(("p1", a4), Retuning { at: hour(at) }))
+    == (at == 2)
+  expect not allows((edit state) => state.retunings.remove(("p1", a4)))
+}
