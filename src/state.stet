@@ -4,7 +4,7 @@ import server/store
 import ./fitting { Hertz, Measurement }
 import ./keyboard { Scope, Serial, StringId }
 import ./rejection { Rejection }
-import ./tracks { Track }
+import ./tracks { Reading, Track }
 
 const max_strikes_per_string = 400
 const max_clock_skew = 5m
@@ -162,14 +162,43 @@ pub spec fn State.retuned_at(self, serial: Serial, string: StringId) -> Moment? 
   @retunings.row((serial, string))?.at
 }
 
+// What was heard of a string at that time, if it's usable and the string hasn't been retuned since.
+pub spec fn State.reading_at(self, serial: Serial, string: StringId, at: Moment) -> Reading? {
+  strike = try @strikes.row((serial, string, at))
+  measurement = try strike.measurement
+  if @retuned_at(serial, string) is some(retuning) and at <= retuning { return none }
+  Reading { at, tone: measurement.tone }
+}
+
+pub spec fn State.is_newest_strike(self, serial: Serial, string: StringId, at: Moment) -> Bool {
+  @strikes.row((serial, string, at)) is not none and every later: Moment {
+    if later > at { @strikes.row((serial, string, later)) is none }
+  }
+}
+
+// The track has all of its own string's readings and no others, and its latest is the newest
+// strike.
+pub spec fn State.is_stored_track(self, serial: Serial, track: Track) -> Bool {
+  string = track.string
+  track.retuned_at == @retuned_at(serial, string)
+    and every reading in track.readings { @reading_at(serial, string, reading.at) == reading }
+    and every at: Moment {
+      if @reading_at(serial, string, at) is some(reading) { track.readings.has(reading) }
+    }
+    and (if track.latest is some(reading) { @is_newest_strike(serial, string, reading.at) })
+    and every at: Moment {
+      if @is_newest_strike(serial, string, at) { track.latest == @reading_at(serial, string, at) }
+    }
+}
+
 // Returns a track for each string on a piano's list, whether or not it has been struck.
 pub fn State.tracks_of(self, serial: Serial) -> List<Track> {
+  claim fails == (@pianos.row(serial) is none)
   claim if succeeds {
     @pianos.row(serial) is some(piano)
       and result.size == piano.strings.size
       and every index, track in result {
-        track.string == piano.strings[index]
-          and track.retuned_at == @retunings.row((serial, track.string))?.at
+        track.string == piano.strings[index] and @is_stored_track(serial, track)
       }
   }
 
@@ -177,11 +206,35 @@ pub fn State.tracks_of(self, serial: Serial) -> List<Track> {
 }
 
 fn State.track_of(self, serial: Serial, string: StringId) -> Track {
-  claim result.string == string and result.retuned_at == @retunings.row((serial, string))?.at
+  claim result.string == string and @is_stored_track(serial, result)
 
   var track = Track(string, @retunings.get((serial, string))?.at)
-  for row in @strikes.all().under((serial, string)) {
-    track.add_strike(row.key().2, row.value().measurement?.tone)
+  rows = @strikes.all().under((serial, string)).to_list()
+  prove every (key, strike) in rows {
+    key.0 == serial and key.1 == string and identical(@strikes.row(key), some(strike))
+  }
+
+  prove every j in 0..rows.size {
+    every i in 0..j { rows[i].0.2 < rows[j].0.2 }
+  }
+
+  prove every at: Moment {
+    if @strikes.row((serial, string, at)) is not none {
+      any (key, _) in rows { key.2 == at }
+    }
+  }
+
+  for done, (key, strike) in rows {
+    invariant track.string == string and track.retuned_at == @retuned_at(serial, string)
+    invariant every reading in track.readings { @reading_at(serial, string, reading.at) == reading }
+    invariant every i in 0..done {
+      if @reading_at(serial, string, rows[i].0.2) is some(reading) { track.readings.has(reading) }
+    }
+
+    invariant track.latest
+      == if done == 0 { none } else { @reading_at(serial, string, rows[done - 1].0.2) }
+
+    track.add_strike(key.2, strike.measurement?.tone)
   }
 
   track

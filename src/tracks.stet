@@ -29,15 +29,24 @@ pub type Track {
   claim if @retuned_at is some(retuned_at) {
     every reading in @readings { reading.at > retuned_at }
   }
-  claim if @latest is some(reading) { @readings.has(reading) }
+  claim every later in 0..@readings.size {
+    every earlier in 0..later { @readings[earlier].at < @readings[later].at }
+  }
+  claim if @latest is some(reading) { @readings.last() == reading }
 
 pub fn Track.new(string: StringId, retuned_at: Moment?) -> Track { Track { string, retuned_at } }
 
 // Add strikes oldest first, with no tone for one that was unusable. The string may have broken, so
 // an earlier reading doesn't stand in for that one.
 pub fn Track.add_strike(edit self, at: Moment, heard: Tone?) {
+  require if @readings.last() is some(newest) { newest.at < at }
   claim @string == old @string and @retuned_at == old @retuned_at
-  claim if heard is none { @readings == old @readings }
+
+  spec counts = if (old @retuned_at) is some(retuned_at) { retuned_at < at }
+  spec reading = heard.map(tone => Reading { at, tone })
+  claim @latest == if counts { reading } else { old @latest }
+  claim @readings
+    == if counts and reading is some(added) { old @readings + [added] } else { old @readings }
 
   // A strike at the very moment of a retuning could be on either side of it, so it doesn't count.
   if @retuned_at is some(retuned_at) and at <= retuned_at { return }
