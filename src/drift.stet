@@ -19,7 +19,7 @@ pub data Span { from: Moment, to: Moment, fall: Cents, neighbors_fall: Cents }
 pub type Drift = unjudged | holding(Span) | slipping(Span)
 
 // A neighbor's fall, and the time between its strikes and the string's, at both ends together.
-data Witness { fall: Cents, time_apart: Duration }
+data Witness { fall: Cents, time_apart: Duration } where 0s <= time_apart <= 2h
 
 data Comparison { span: Span, has_slipped: Bool }
 
@@ -44,6 +44,47 @@ spec fn moved_alike(start: Reading, end: Reading, other: Track) -> Bool {
   }
 }
 
+// The other is a string of another note, within an octave.
+pub spec fn is_neighbor(track: Track, other: Track) -> Bool { 1 <= distance(track, other) <= 12 }
+
+spec fn distance(one: Track, other: Track) -> Int { (one.string.note - other.string.note).abs() }
+
+// The first 12 that were struck at both times.
+spec fn witnesses_among(neighbors: [Track], from: Moment, to: Moment) -> [Witness] {
+  all = neighbors.filter_map(neighbor => witness_of(neighbor, from, to))
+  all[..min(all.size, 12)]
+}
+
+// Of an even number of falls, it's the upper of the middle two.
+spec fn is_median(fall: Cents, witnesses: [Witness]) -> Bool {
+  witnesses.count(witness => witness.fall < fall) <= witnesses.size / 2
+    and witnesses.count(witness => witness.fall <= fall) > witnesses.size / 2
+}
+
+// What two of a string's readings show, or none if they can't be compared with its neighbors'.
+spec type Finding = held | doubtful | slipped
+
+spec fn finding(start: Reading, end: Reading, neighbors: [Track]) -> Finding? {
+  witnesses = witnesses_among(neighbors, start.at, end.at)
+  if end.at - start.at < 12h or witnesses.size < 3 { return none }
+  fall = start.tone.pitch - end.tone.pitch
+  if witnesses.count(witness => is_slip(fall - witness.fall, witness.time_apart))
+      > witnesses.size / 2 {
+    return :slipped
+  }
+
+  if witnesses.count(witness => fall - witness.fall > 2) > witnesses.size / 2 {
+    :doubtful
+  } else {
+    :held
+  }
+}
+
+// The difference is over 2 cents, and over a cent for every 3 minutes.
+spec fn is_slip(difference: Cents, time_apart: Duration) -> Bool {
+  difference > 2 and difference.units * 180_000_000 > 100 * time_apart.micros()
+}
+
 // Judges a string by its worst span that ends at its latest strike.
 pub fn judge(track: Track, piano: [Track]) -> Drift {
   // A whole piano drifting together is never blamed on one string.
@@ -60,6 +101,21 @@ pub fn judge(track: Track, piano: [Track]) -> Drift {
       }
   }
 
+  // What its neighbors fell is the median of their falls between those two times.
+  spec nearest = nearest_first(track, piano)
+  claim if result is :holding(span) | :slipping(span) {
+    is_median(span.neighbors_fall, witnesses_among(nearest, span.from, span.to))
+  }
+
+  // It's slipping if any span shows that, and holds if one shows that and none leaves a doubt.
+  claim (result is :slipping(_))
+    == (track.latest is some(end)
+      and any start in track.readings { finding(start, end, nearest) is some(:slipped) })
+  claim (result is :holding(_))
+    == (track.latest is some(end)
+      and (any start in track.readings { finding(start, end, nearest) is some(:held) })
+      and every start in track.readings { finding(start, end, nearest) is none | some(:held) })
+
   latest = track.latest else return :unjudged
   neighbors = nearest_first(track, piano)
   comparisons = track.readings.filter_map(start => compare(start, latest, neighbors))
@@ -73,7 +129,9 @@ pub fn judge(track: Track, piano: [Track]) -> Drift {
 
 // The note's own strings are left out, so that a unison that slips as one can't vouch for itself.
 fn nearest_first(track: Track, piano: [Track]) -> List<Track> {
-  claim every neighbor in result { piano.has(neighbor) }
+  claim every neighbor in result { piano.has(neighbor) and is_neighbor(track, neighbor) }
+  claim is_permutation(result, piano.filter(other => is_neighbor(track, other)))
+  claim every i in 1..result.size { distance(track, result[i - 1]) <= distance(track, result[i]) }
 
   piano
     .filter(other => 1 <= semitones_apart(track, other) <= neighborhood_semitones)
@@ -91,6 +149,15 @@ fn compare(start: Reading, end: Reading, neighbors: [Track]) -> Comparison? {
       and span.fall == start.tone.pitch - end.tone.pitch
   }
 
+  claim if result?.span is some(span) {
+    is_median(span.neighbors_fall, witnesses_among(neighbors, start.at, end.at))
+  }
+
+  spec shown = finding(start, end, neighbors)
+  claim (result is none) == (shown is none)
+  claim if result is some(found) { found.has_slipped == (shown is some(:slipped)) }
+  claim if result is some(found) { (found.span.excess() <= 2) == (shown is some(:held)) }
+
   spec all_moved_alike = every other in neighbors { moved_alike(start, end, other) }
   claim if all_moved_alike and result is some(found) { not found.has_slipped }
 
@@ -98,27 +165,66 @@ fn compare(start: Reading, end: Reading, neighbors: [Track]) -> Comparison? {
   witnesses = nearest_witnesses(neighbors, start.at, end.at)
   if witnesses.size < min_neighbors { return none }
 
-  // A median ignores a few neighbors that slip too. The upper one also clears a string at the edge
-  // of a section that moves as one, where half of its neighbors move with it.
-  median = witnesses.map(witness => witness.fall).sorted()[witnesses.size / 2]
+  median = median_fall(witnesses)
   fall = start.tone.pitch - end.tone.pitch
+  prove (fall - median > 2)
+    == (witnesses.count(witness => fall - witness.fall > 2) > witnesses.size / 2)
+  prove witnesses.count(witness => is_slip(fall - witness.fall, witness.time_apart))
+    <= witnesses.count(witness => fall - witness.fall > 2)
+  prove witnesses.count(witness => witness.shows_slip(fall))
+    == witnesses.count(witness => is_slip(fall - witness.fall, witness.time_apart))
   Comparison {
     span: Span { from: start.at, to: end.at, fall, neighbors_fall: median },
     has_slipped: witnesses.count(witness => witness.shows_slip(fall)) > witnesses.size / 2,
   }
 }
 
+// A median ignores a few neighbors that slip too. The upper one also clears a string at the edge of
+// a section that moves as one, where half of its neighbors move with it.
+fn median_fall(witnesses: [Witness]) -> Cents {
+  require not witnesses.is_empty()
+  claim is_median(result, witnesses)
+  claim any witness in witnesses { witness.fall == result }
+
+  ascending = witnesses.map(witness => witness.fall).sorted()
+  middle = witnesses.size / 2
+  proof splits_at(ascending, middle)
+  prove ascending.count(fall => fall < ascending[middle])
+    == witnesses.count(witness => witness.fall < ascending[middle])
+  prove ascending.count(fall => fall <= ascending[middle])
+    == witnesses.count(witness => witness.fall <= ascending[middle])
+  ascending[middle]
+}
+
+proof fn splits_at(ascending: [Cents], middle: Int) {
+  require 0 <= middle < ascending.size
+  require every j in 0..ascending.size {
+    every i in 0..j { ascending[i] <= ascending[j] }
+  }
+
+  claim ascending.count(fall => fall < ascending[middle]) <= middle
+  claim ascending.count(fall => fall <= ascending[middle]) > middle
+
+  prove ascending[middle..].count(fall => fall < ascending[middle]) == 0
+  prove ascending[..middle + 1].count(fall => fall <= ascending[middle]) == middle + 1
+}
+
 fn Witness.shows_slip(self, fall: Cents) -> Bool {
+  claim result == is_slip(fall - @fall, @time_apart)
+
   fall - @fall > tolerance and not tracks.could_drift(fall - @fall, @time_apart)
 }
 
 fn nearest_witnesses(neighbors: [Track], from: Moment, to: Moment) -> List<Witness> {
+  claim result == witnesses_among(neighbors, from, to)
   claim every witness in result {
     any neighbor in neighbors { witness_of(neighbor, from, to) == witness }
   }
 
   var witnesses = List<Witness>()
-  for neighbor in neighbors {
+  for done, neighbor in neighbors {
+    invariant witnesses == neighbors[..done].filter_map(earlier => witness_of(earlier, from, to))
+
     if witnesses.size == max_neighbors { break }
     if witness_of(neighbor, from, to) is some(witness) { witnesses.push(witness) }
   }
@@ -127,6 +233,16 @@ fn nearest_witnesses(neighbors: [Track], from: Moment, to: Moment) -> List<Witne
 }
 
 fn witness_of(neighbor: Track, from: Moment, to: Moment) -> Witness? {
+  claim (result is not none)
+    == ((any first in neighbor.readings { -1h <= from - first.at <= 1h })
+      and any last in neighbor.readings { -1h <= to - last.at <= 1h })
+  claim if result is some(witness) {
+    neighbor.reading_near(from) is some(first)
+      and neighbor.reading_near(to) is some(last)
+      and witness.fall == first.tone.pitch - last.tone.pitch
+      and witness.time_apart == (from - first.at).abs() + (to - last.at).abs()
+  }
+
   start = try neighbor.reading_near(from)
   end = try neighbor.reading_near(to)
   Witness {

@@ -61,7 +61,14 @@ pub fn Track.add_strike(edit self, at: Moment, heard: Tone?) {
 
 // Returns the reading to compare with another string's, which was struck at that time.
 pub fn Track.reading_near(self, at: Moment) -> Reading? {
-  claim if result is some(reading) { @readings.has(reading) and are_together(at, reading.at) }
+  claim if result is some(reading) { @readings.has(reading) and -1h <= at - reading.at <= 1h }
+
+  // It finds one if there is one, and none is nearer.
+  claim every other in @readings {
+    if -1h <= at - other.at <= 1h {
+      result is some(reading) and (at - reading.at).abs() <= (at - other.at).abs()
+    }
+  }
 
   next = @readings.partition_point(reading => reading.at < at)
   either_side = @readings[max(next - 1, 0)..].first_items(2)
