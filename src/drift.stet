@@ -27,7 +27,8 @@ pub fn Span.excess(self) -> Cents { @fall - @neighbors_fall }
 
 pub fn Span.days(self) -> F64 { (@to - @from).float_seconds() / 86_400.0 }
 
-// Between any two times when both strings were struck, they moved alike, to within 2 cents.
+// Between any two times when both strings were struck, the first fell no further than the other.
+// That's to within 2 cents, or a cent for every 3 minutes between their strikes if that's more.
 pub spec fn drift_together(one: Track, other: Track) -> Bool {
   every start in one.readings {
     every end in one.readings { moved_alike(start, end, other) }
@@ -37,9 +38,51 @@ pub spec fn drift_together(one: Track, other: Track) -> Bool {
 spec fn moved_alike(start: Reading, end: Reading, other: Track) -> Bool {
   every first in other.readings {
     every last in other.readings {
-      if -1h <= start.at - first.at <= 1h and -1h <= end.at - last.at <= 1h {
-        -2 <= (start.tone.pitch - end.tone.pitch) - (first.tone.pitch - last.tone.pitch) <= 2
-      }
+      if is_near(start.at, first) and is_near(end.at, last) { not outfell(start, end, first, last) }
+    }
+  }
+}
+
+pub spec fn is_near(at: Moment, reading: Reading) -> Bool { -1h <= at - reading.at <= 1h }
+
+pub spec fn was_struck_near(track: Track, at: Moment) -> Bool {
+  any reading in track.readings { is_near(at, reading) }
+}
+
+// A string fell too far from `start` to `end`, beside one that went from `first` to `last`.
+pub spec fn outfell(start: Reading, end: Reading, first: Reading, last: Reading) -> Bool {
+  is_slip(
+    (start.tone.pitch - end.tone.pitch) - (first.tone.pitch - last.tone.pitch),
+    (start.at - first.at).abs() + (end.at - last.at).abs(),
+  )
+}
+
+// At least three neighbors were struck at both times, and the string outfell all of them.
+pub spec fn fell_alone(track: Track, start: Reading, end: Reading, piano: [Track]) -> Bool {
+  end.at - start.at >= 12h
+    and piano.count(
+      other => is_neighbor(track, other)
+        and was_struck_near(other, start.at)
+        and was_struck_near(other, end.at)
+    ) >= 3
+    and every other in piano {
+      if is_neighbor(track, other) { outfell_all(start, end, other) }
+    }
+}
+
+spec fn outfell_all(start: Reading, end: Reading, other: Track) -> Bool {
+  every first in other.readings {
+    every last in other.readings {
+      if is_near(start.at, first) and is_near(end.at, last) { outfell(start, end, first, last) }
+    }
+  }
+}
+
+// The track fell that far between two of its readings, near those times.
+pub spec fn fell_by(track: Track, fall: Cents, from: Moment, to: Moment) -> Bool {
+  any first in track.readings {
+    any last in track.readings {
+      is_near(from, first) and is_near(to, last) and fall == first.tone.pitch - last.tone.pitch
     }
   }
 }
@@ -107,6 +150,20 @@ pub fn judge(track: Track, piano: [Track]) -> Drift {
     is_median(span.neighbors_fall, witnesses_among(nearest, span.from, span.to))
   }
 
+  claim if result is :holding(span) | :slipping(span) {
+    any other in piano {
+      is_neighbor(track, other) and fell_by(other, span.neighbors_fall, span.from, span.to)
+    }
+  }
+
+  claim if result is :slipping(span) { span.fall - span.neighbors_fall > 2 }
+
+  // A string that falls alone is found.
+  claim if track.latest is some(end)
+      and any start in track.readings { fell_alone(track, start, end, piano) } {
+    result is :slipping(_)
+  }
+
   // It's slipping if any span shows that, and holds if one shows that and none leaves a doubt.
   claim (result is :slipping(_))
     == (track.latest is some(end)
@@ -118,6 +175,14 @@ pub fn judge(track: Track, piano: [Track]) -> Drift {
 
   latest = track.latest else return :unjudged
   neighbors = nearest_first(track, piano)
+  prove every start in track.readings {
+    if fell_alone(track, start, latest, piano) {
+      finding(start, latest, neighbors) is some(:slipped)
+    }
+  } by {
+    falling_alone_is_a_slip(track, start, latest, piano, neighbors)
+  }
+
   comparisons = track.readings.filter_map(start => compare(start, latest, neighbors))
   worst =
     comparisons.max_by(found => (found.has_slipped, found.span.excess())) else return :unjudged
@@ -153,6 +218,10 @@ fn compare(start: Reading, end: Reading, neighbors: [Track]) -> Comparison? {
     is_median(span.neighbors_fall, witnesses_among(neighbors, start.at, end.at))
   }
 
+  claim if result?.span is some(span) {
+    any other in neighbors { fell_by(other, span.neighbors_fall, start.at, end.at) }
+  }
+
   spec shown = finding(start, end, neighbors)
   claim (result is none) == (shown is none)
   claim if result is some(found) { found.has_slipped == (shown is some(:slipped)) }
@@ -173,6 +242,16 @@ fn compare(start: Reading, end: Reading, neighbors: [Track]) -> Comparison? {
     <= witnesses.count(witness => fall - witness.fall > 2)
   prove witnesses.count(witness => witness.shows_slip(fall))
     == witnesses.count(witness => is_slip(fall - witness.fall, witness.time_apart))
+  prove every other in neighbors {
+    if moved_alike(start, end, other) and witness_of(other, start.at, end.at) is some(witness) {
+      not is_slip(fall - witness.fall, witness.time_apart)
+    }
+  }
+
+  prove if all_moved_alike {
+    every witness in witnesses { not is_slip(fall - witness.fall, witness.time_apart) }
+  }
+
   Comparison {
     span: Span { from: start.at, to: end.at, fall, neighbors_fall: median },
     has_slipped: witnesses.count(witness => witness.shows_slip(fall)) > witnesses.size / 2,
@@ -233,9 +312,8 @@ fn nearest_witnesses(neighbors: [Track], from: Moment, to: Moment) -> List<Witne
 }
 
 fn witness_of(neighbor: Track, from: Moment, to: Moment) -> Witness? {
-  claim (result is not none)
-    == ((any first in neighbor.readings { -1h <= from - first.at <= 1h })
-      and any last in neighbor.readings { -1h <= to - last.at <= 1h })
+  claim (result is not none) == (was_struck_near(neighbor, from) and was_struck_near(neighbor, to))
+  claim if result is some(witness) { fell_by(neighbor, witness.fall, from, to) }
   claim if result is some(witness) {
     neighbor.reading_near(from) is some(first)
       and neighbor.reading_near(to) is some(last)
@@ -249,4 +327,34 @@ fn witness_of(neighbor: Track, from: Moment, to: Moment) -> Witness? {
     fall: start.tone.pitch - end.tone.pitch,
     time_apart: (start.at - from).abs() + (end.at - to).abs(),
   }
+}
+
+proof fn falling_alone_is_a_slip(
+  track: Track,
+  start: Reading,
+  end: Reading,
+  piano: [Track],
+  neighbors: [Track],
+) {
+  require fell_alone(track, start, end, piano)
+  require is_permutation(neighbors, piano.filter(other => is_neighbor(track, other)))
+  claim finding(start, end, neighbors) is some(:slipped)
+
+  all = neighbors.filter_map(neighbor => witness_of(neighbor, start.at, end.at))
+  fall = start.tone.pitch - end.tone.pitch
+  prove neighbors.count(
+    other => was_struck_near(other, start.at) and was_struck_near(other, end.at)
+  ) >= 3
+  counts_witnesses(neighbors, start.at, end.at)
+  prove every other in neighbors { outfell_all(start, end, other) }
+  prove every witness in all { is_slip(fall - witness.fall, witness.time_apart) }
+  witnesses = witnesses_among(neighbors, start.at, end.at)
+  prove every witness in witnesses { is_slip(fall - witness.fall, witness.time_apart) }
+}
+
+proof fn counts_witnesses(neighbors: [Track], from: Moment, to: Moment) {
+  claim neighbors.filter_map(neighbor => witness_of(neighbor, from, to)).size
+    == neighbors.count(other => was_struck_near(other, from) and was_struck_near(other, to))
+
+  if not neighbors.is_empty() { counts_witnesses(neighbors[..neighbors.size - 1], from, to) }
 }
