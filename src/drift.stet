@@ -4,6 +4,8 @@
 // that missed a day, or was retuned, would stand out for no fault of its own. So a string's fall is
 // only ever set against its neighbors' falls between the same two times. Those times are never
 // quite the same, so a string isn't blamed for what the whole piano could have done in between.
+part drift_terms, proofs/drift
+
 import ./overtones { Cents }
 import ./tracks { Reading, Track }
 
@@ -26,107 +28,6 @@ data Comparison { span: Span, has_slipped: Bool }
 pub fn Span.excess(self) -> Cents { @fall - @neighbors_fall }
 
 pub fn Span.days(self) -> F64 { (@to - @from).float_seconds() / 86_400.0 }
-
-// Between any two times when both strings were struck, the first fell no further than the other.
-// That's to within 2 cents, or a cent for every 3 minutes between their strikes if that's more.
-pub spec fn drift_together(one: Track, other: Track) -> Bool {
-  every start in one.readings {
-    every end in one.readings { moved_alike(start, end, other) }
-  }
-}
-
-spec fn moved_alike(start: Reading, end: Reading, other: Track) -> Bool {
-  every first in other.readings {
-    every last in other.readings {
-      if is_near(start.at, first) and is_near(end.at, last) { not outfell(start, end, first, last) }
-    }
-  }
-}
-
-pub spec fn is_near(at: Moment, reading: Reading) -> Bool { -1h <= at - reading.at <= 1h }
-
-pub spec fn was_struck_near(track: Track, at: Moment) -> Bool {
-  any reading in track.readings { is_near(at, reading) }
-}
-
-// A string fell too far from `start` to `end`, beside one that went from `first` to `last`.
-pub spec fn outfell(start: Reading, end: Reading, first: Reading, last: Reading) -> Bool {
-  is_slip(
-    (start.tone.pitch - end.tone.pitch) - (first.tone.pitch - last.tone.pitch),
-    (start.at - first.at).abs() + (end.at - last.at).abs(),
-  )
-}
-
-// At least three neighbors were struck at both times, and the string outfell all of them.
-pub spec fn fell_alone(track: Track, start: Reading, end: Reading, piano: [Track]) -> Bool {
-  end.at - start.at >= 12h
-    and piano.count(
-      other => is_neighbor(track, other)
-        and was_struck_near(other, start.at)
-        and was_struck_near(other, end.at)
-    ) >= 3
-    and every other in piano {
-      if is_neighbor(track, other) { outfell_all(start, end, other) }
-    }
-}
-
-spec fn outfell_all(start: Reading, end: Reading, other: Track) -> Bool {
-  every first in other.readings {
-    every last in other.readings {
-      if is_near(start.at, first) and is_near(end.at, last) { outfell(start, end, first, last) }
-    }
-  }
-}
-
-// The track fell that far between two of its readings, near those times.
-pub spec fn fell_by(track: Track, fall: Cents, from: Moment, to: Moment) -> Bool {
-  any first in track.readings {
-    any last in track.readings {
-      is_near(from, first) and is_near(to, last) and fall == first.tone.pitch - last.tone.pitch
-    }
-  }
-}
-
-// The other is a string of another note, within an octave.
-pub spec fn is_neighbor(track: Track, other: Track) -> Bool { 1 <= distance(track, other) <= 12 }
-
-spec fn distance(one: Track, other: Track) -> Int { (one.string.note - other.string.note).abs() }
-
-// The first 12 that were struck at both times.
-spec fn witnesses_among(neighbors: [Track], from: Moment, to: Moment) -> [Witness] {
-  all = neighbors.filter_map(neighbor => witness_of(neighbor, from, to))
-  all[..min(all.size, 12)]
-}
-
-// Of an even number of falls, it's the upper of the middle two.
-spec fn is_median(fall: Cents, witnesses: [Witness]) -> Bool {
-  witnesses.count(witness => witness.fall < fall) <= witnesses.size / 2
-    and witnesses.count(witness => witness.fall <= fall) > witnesses.size / 2
-}
-
-// What two of a string's readings show, or none if they can't be compared with its neighbors'.
-spec type Finding = held | doubtful | slipped
-
-spec fn finding(start: Reading, end: Reading, neighbors: [Track]) -> Finding? {
-  witnesses = witnesses_among(neighbors, start.at, end.at)
-  if end.at - start.at < 12h or witnesses.size < 3 { return none }
-  fall = start.tone.pitch - end.tone.pitch
-  if witnesses.count(witness => is_slip(fall - witness.fall, witness.time_apart))
-      > witnesses.size / 2 {
-    return :slipped
-  }
-
-  if witnesses.count(witness => fall - witness.fall > 2) > witnesses.size / 2 {
-    :doubtful
-  } else {
-    :held
-  }
-}
-
-// The difference is over 2 cents, and over a cent for every 3 minutes.
-spec fn is_slip(difference: Cents, time_apart: Duration) -> Bool {
-  difference > 2 and difference.units * 180_000_000 > 100 * time_apart.micros()
-}
 
 // Judges a string by its worst span that ends at its latest strike.
 pub fn judge(track: Track, piano: [Track]) -> Drift {
@@ -275,19 +176,6 @@ fn median_fall(witnesses: [Witness]) -> Cents {
   ascending[middle]
 }
 
-proof fn splits_at(ascending: [Cents], middle: Int) {
-  require 0 <= middle < ascending.size
-  require every j in 0..ascending.size {
-    every i in 0..j { ascending[i] <= ascending[j] }
-  }
-
-  claim ascending.count(fall => fall < ascending[middle]) <= middle
-  claim ascending.count(fall => fall <= ascending[middle]) > middle
-
-  prove ascending[middle..].count(fall => fall < ascending[middle]) == 0
-  prove ascending[..middle + 1].count(fall => fall <= ascending[middle]) == middle + 1
-}
-
 fn Witness.shows_slip(self, fall: Cents) -> Bool {
   claim result == is_slip(fall - @fall, @time_apart)
 
@@ -327,34 +215,4 @@ fn witness_of(neighbor: Track, from: Moment, to: Moment) -> Witness? {
     fall: start.tone.pitch - end.tone.pitch,
     time_apart: (start.at - from).abs() + (end.at - to).abs(),
   }
-}
-
-proof fn falling_alone_is_a_slip(
-  track: Track,
-  start: Reading,
-  end: Reading,
-  piano: [Track],
-  neighbors: [Track],
-) {
-  require fell_alone(track, start, end, piano)
-  require is_permutation(neighbors, piano.filter(other => is_neighbor(track, other)))
-  claim finding(start, end, neighbors) is some(:slipped)
-
-  all = neighbors.filter_map(neighbor => witness_of(neighbor, start.at, end.at))
-  fall = start.tone.pitch - end.tone.pitch
-  prove neighbors.count(
-    other => was_struck_near(other, start.at) and was_struck_near(other, end.at)
-  ) >= 3
-  counts_witnesses(neighbors, start.at, end.at)
-  prove every other in neighbors { outfell_all(start, end, other) }
-  prove every witness in all { is_slip(fall - witness.fall, witness.time_apart) }
-  witnesses = witnesses_among(neighbors, start.at, end.at)
-  prove every witness in witnesses { is_slip(fall - witness.fall, witness.time_apart) }
-}
-
-proof fn counts_witnesses(neighbors: [Track], from: Moment, to: Moment) {
-  claim neighbors.filter_map(neighbor => witness_of(neighbor, from, to)).size
-    == neighbors.count(other => was_struck_near(other, from) and was_struck_near(other, to))
-
-  if not neighbors.is_empty() { counts_witnesses(neighbors[..neighbors.size - 1], from, to) }
 }

@@ -1,0 +1,104 @@
+// The terms that the claims in drift.stet use. They spell out README.md's numbers, so that a change
+// to one of the code's constants breaks a proof.
+part of drift
+
+// Between any two times when both strings were struck, the first fell no further than the other.
+// That's to within 2 cents, or a cent for every 3 minutes between their strikes if that's more.
+pub spec fn drift_together(one: Track, other: Track) -> Bool {
+  every start in one.readings {
+    every end in one.readings { moved_alike(start, end, other) }
+  }
+}
+
+spec fn moved_alike(start: Reading, end: Reading, other: Track) -> Bool {
+  every first in other.readings {
+    every last in other.readings {
+      if is_near(start.at, first) and is_near(end.at, last) { not outfell(start, end, first, last) }
+    }
+  }
+}
+
+pub spec fn is_near(at: Moment, reading: Reading) -> Bool { -1h <= at - reading.at <= 1h }
+
+pub spec fn was_struck_near(track: Track, at: Moment) -> Bool {
+  any reading in track.readings { is_near(at, reading) }
+}
+
+// A string fell too far from `start` to `end`, beside one that went from `first` to `last`.
+pub spec fn outfell(start: Reading, end: Reading, first: Reading, last: Reading) -> Bool {
+  is_slip(
+    (start.tone.pitch - end.tone.pitch) - (first.tone.pitch - last.tone.pitch),
+    (start.at - first.at).abs() + (end.at - last.at).abs(),
+  )
+}
+
+// At least three neighbors were struck at both times, and the string outfell all of them.
+pub spec fn fell_alone(track: Track, start: Reading, end: Reading, piano: [Track]) -> Bool {
+  end.at - start.at >= 12h
+    and piano.count(
+      other => is_neighbor(track, other)
+        and was_struck_near(other, start.at)
+        and was_struck_near(other, end.at)
+    ) >= 3
+    and every other in piano {
+      if is_neighbor(track, other) { outfell_all(start, end, other) }
+    }
+}
+
+spec fn outfell_all(start: Reading, end: Reading, other: Track) -> Bool {
+  every first in other.readings {
+    every last in other.readings {
+      if is_near(start.at, first) and is_near(end.at, last) { outfell(start, end, first, last) }
+    }
+  }
+}
+
+// The track fell that far between two of its readings, near those times.
+pub spec fn fell_by(track: Track, fall: Cents, from: Moment, to: Moment) -> Bool {
+  any first in track.readings {
+    any last in track.readings {
+      is_near(from, first) and is_near(to, last) and fall == first.tone.pitch - last.tone.pitch
+    }
+  }
+}
+
+// The other is a string of another note, within an octave.
+pub spec fn is_neighbor(track: Track, other: Track) -> Bool { 1 <= distance(track, other) <= 12 }
+
+spec fn distance(one: Track, other: Track) -> Int { (one.string.note - other.string.note).abs() }
+
+// The first 12 that were struck at both times.
+spec fn witnesses_among(neighbors: [Track], from: Moment, to: Moment) -> [Witness] {
+  all = neighbors.filter_map(neighbor => witness_of(neighbor, from, to))
+  all[..min(all.size, 12)]
+}
+
+// Of an even number of falls, it's the upper of the middle two.
+spec fn is_median(fall: Cents, witnesses: [Witness]) -> Bool {
+  witnesses.count(witness => witness.fall < fall) <= witnesses.size / 2
+    and witnesses.count(witness => witness.fall <= fall) > witnesses.size / 2
+}
+
+// What two of a string's readings show, or none if they can't be compared with its neighbors'.
+spec type Finding = held | doubtful | slipped
+
+spec fn finding(start: Reading, end: Reading, neighbors: [Track]) -> Finding? {
+  witnesses = witnesses_among(neighbors, start.at, end.at)
+  if end.at - start.at < 12h or witnesses.size < 3 { return none }
+  fall = start.tone.pitch - end.tone.pitch
+  if witnesses.count(witness => is_slip(fall - witness.fall, witness.time_apart))
+      > witnesses.size / 2 {
+    return :slipped
+  }
+
+  if witnesses.count(witness => fall - witness.fall > 2) > witnesses.size / 2 {
+    :doubtful
+  } else {
+    :held
+  }
+}
+
+// The difference is over 2 cents, and over a cent for every 3 minutes.
+spec fn is_slip(difference: Cents, time_apart: Duration) -> Bool {
+  difference > 2 and difference.units * 180_000_000 > 100 * time_apart.micros()
+}
