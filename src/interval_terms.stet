@@ -1,0 +1,66 @@
+// The terms that the claims in intervals.stet use.
+part of intervals
+
+// These two strings make an interval of that kind, where it's checked.
+pub spec fn is_pair(kind: Kind, low: Track, high: Track) -> Bool {
+  kind.first <= low.string.note <= kind.last
+    and high.string.note == low.string.note + kind.semitones
+    and (kind.semitones > 0 or low.string.position < high.string.position)
+}
+
+// The error is over the tolerance, and over a cent for every 3 minutes between the strikes.
+spec fn is_too_wide(kind: Kind, beat: Beat) -> Bool {
+  size = beat.error.units.abs()
+  size > kind.tolerance.units and size * 180_000_000 > 100 * beat.time_apart.micros()
+}
+
+// One rough pair makes an interval rough, and it's only smooth if every pair is known to be.
+spec fn heeds(sound: Sound, kind: Kind, pair: Beat?) -> Bool {
+  (if pair is some(beat) and is_too_wide(kind, beat) { sound is :rough(_) })
+    and if sound is :smooth(_) {
+      pair is some(beat) and -kind.tolerance <= beat.error <= kind.tolerance
+    }
+}
+
+// The interval is that pair's, and takes account of how they beat.
+pub spec fn covers(interval: Interval, kind: Kind, low: Track, high: Track) -> Bool {
+  interval.kind == kind
+    and interval.lower == low.string.note
+    and interval.upper == high.string.note
+    and heeds(interval.sound, kind, beat_between(kind, low, high))
+}
+
+// A rough interval shows the beat of two of its own strings, and that beat is too wide.
+pub spec fn is_founded(interval: Interval, piano: [Track]) -> Bool {
+  if interval.sound is :rough(beat) {
+    is_too_wide(interval.kind, beat) and any low in piano {
+      any high in piano {
+        is_pair(interval.kind, low, high)
+          and low.string.note == interval.lower
+          and identical(beat_between(interval.kind, low, high), some(beat))
+      }
+    }
+  }
+}
+
+pub spec fn covers_all_above(
+  intervals: [Interval],
+  kind: Kind,
+  low: Track,
+  piano: [Track],
+) -> Bool {
+  every high in piano {
+    if is_pair(kind, low, high) {
+      any interval in intervals { covers(interval, kind, low, high) }
+    }
+  }
+}
+
+spec fn is_grouped(notes: Map<Note, List<Track>>, piano: [Track]) -> Bool {
+  (every track in piano {
+    notes.get(track.string.note) is some(group) and group.has(track)
+  })
+    and every note, group in notes {
+      every track in group { track.string.note == note and piano.has(track) }
+    }
+}
