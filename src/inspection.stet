@@ -1,8 +1,12 @@
 // What the inspector is told about a piano, and whether it passes.
+part proofs/inspection
+
 import ./drift { Span }
 import ./intervals { Interval }
-import ./keyboard { StringId }
-import ./tracks { Track }
+import ./keyboard { Serial, StringId }
+import ./overtones { Cents }
+import ./state { State }
+import ./tracks { Reading, Track }
 
 // A piano is incomplete if no fault is known, but the rig has more to do.
 pub type Verdict = passed | failed | incomplete
@@ -25,6 +29,68 @@ pub fn Report.verdict(self) -> Verdict {
   if not @slipping.is_empty() or not @rough.is_empty() { return :failed }
   is_complete = @unmeasured.is_empty() and @unjudged.is_empty() and @unchecked.is_empty()
   if is_complete { :passed } else { :incomplete }
+}
+
+// The spec's three rules are claimed here, of the stored strikes and retunings themselves.
+pub fn report_on(state: State, serial: Serial) -> Report {
+  claim fails == not state.has_piano(serial)
+
+  // A whole piano drifting together is never blamed on individual strings.
+  claim every tuning: Map<StringId, Cents> {
+    if succeeds and moves_as_one(state, serial, tuning) { result.slipping.is_empty() }
+  }
+
+  // Drift is never measured across a recorded retuning, of the string or of its neighbor.
+  claim if succeeds {
+    every slip in result.slipping { is_stored_slip(state, serial, slip) }
+  }
+
+  // A piano can't pass until every string on its list has a usable measurement.
+  claim every string: StringId {
+    if succeeds and state.is_listed(serial, string) and not is_measured(state, serial, string) {
+      result.unmeasured.has(string) and result.verdict() is not :passed
+    }
+  }
+
+  claim if succeeds {
+    every string in result.unmeasured {
+      state.is_listed(serial, string) and not is_measured(state, serial, string)
+    }
+  }
+
+  // The rest of what `inspect` claims holds of the stored piano too.
+  claim if succeeds {
+    any piano: List<Track> {
+      state.is_stored_piano(serial, piano) and identical(result, inspect(piano))
+    }
+  }
+
+  piano = state.tracks_of(serial)
+  prove every tuning: Map<StringId, Cents> {
+    if moves_as_one(state, serial, tuning) {
+      every one in piano {
+        every other in piano { drift.drift_together(one, other) }
+      }
+    }
+  } by {
+    all_drift_together(state, serial, tuning, piano)
+  }
+
+  prove every track in piano {
+    if slip_of(track, piano) is some(slip) { is_stored_slip(state, serial, slip) }
+  } by {
+    slip_is_stored(state, serial, track, piano)
+  }
+
+  prove every track in piano {
+    (track.latest is not none) == is_measured(state, serial, track.string)
+  }
+
+  prove every string: StringId {
+    state.is_listed(serial, string) == any track in piano { track.string == string }
+  }
+
+  inspect(piano)
 }
 
 pub fn inspect(piano: [Track]) -> Report {
@@ -52,6 +118,10 @@ pub fn inspect(piano: [Track]) -> Report {
     result.unchecked,
     intervals.predict(piano).filter(interval => interval.sound is :unchecked),
   )
+
+  claim every track in piano {
+    if track.latest is none { result.unmeasured.has(track.string) }
+  }
 
   // A whole piano drifting together is never blamed on individual strings.
   claim if every one in piano {
@@ -102,4 +172,74 @@ spec fn slip_of(track: Track, piano: [Track]) -> Slip? {
 
 spec fn is_unjudged(track: Track, piano: [Track]) -> Bool {
   track.latest is not none and drift.judge(track, piano) is :unjudged
+}
+
+// Strings that were struck within an hour of each other were equally far from their own tunings.
+// That's to within half a cent, plus 10 cents an hour for the time between the strikes.
+spec fn moves_as_one(state: State, serial: Serial, tuning: Map<StringId, Cents>) -> Bool {
+  every one: (StringId, Moment) {
+    every other: (StringId, Moment) {
+      if state.reading_at(serial, one.0, one.1) is some(a)
+          and state.reading_at(serial, other.0, other.1) is some(b) {
+        is_equally_far(a, tuning.get(one.0) else 0, b, tuning.get(other.0) else 0)
+      }
+    }
+  }
+}
+
+spec fn is_equally_far(a: Reading, a_tuning: Cents, b: Reading, b_tuning: Cents) -> Bool {
+  apart = (a.at - b.at).abs()
+  hundredths = ((a.tone.pitch - a_tuning) - (b.tone.pitch - b_tuning)).units.abs()
+  apart > 1h or (hundredths - 50) * 3_600_000_000 <= 1_000 * apart.micros()
+}
+
+// The string fell that far up to its newest strike, and a neighbor fell as the slip says.
+spec fn is_stored_slip(state: State, serial: Serial, slip: Slip) -> Bool {
+  span = slip.span
+  state.is_newest_strike(serial, slip.string, span.to)
+    and fell(state, serial, slip.string, span.fall, span.from, span.to)
+    and any other: StringId {
+      any from: Moment {
+        any to: Moment { is_neighbors_fall(state, serial, slip, other, from, to) }
+      }
+    }
+}
+
+spec fn is_neighbors_fall(
+  state: State,
+  serial: Serial,
+  slip: Slip,
+  other: StringId,
+  from: Moment,
+  to: Moment,
+) -> Bool {
+  1 <= (other.note - slip.string.note).abs() <= 12
+    and -1h <= slip.span.from - from <= 1h
+    and -1h <= slip.span.to - to <= 1h
+    and fell(state, serial, other, slip.span.neighbors_fall, from, to)
+}
+
+// The fall is the difference of two of the string's strikes, both after its latest retuning.
+spec fn fell(
+  state: State,
+  serial: Serial,
+  string: StringId,
+  fall: Cents,
+  from: Moment,
+  to: Moment,
+) -> Bool {
+  state.is_listed(serial, string)
+    and (if state.retuned_at(serial, string) is some(retuning) {
+      retuning < from and retuning < to
+    })
+    and state.reading_at(serial, string, from) is some(start)
+    and state.reading_at(serial, string, to) is some(end)
+    and fall == start.tone.pitch - end.tone.pitch
+}
+
+// Its newest strike is usable, and came after its latest retuning.
+spec fn is_measured(state: State, serial: Serial, string: StringId) -> Bool {
+  any at: Moment {
+    state.is_newest_strike(serial, string, at) and state.reading_at(serial, string, at) is not none
+  }
 }

@@ -154,6 +154,8 @@ pub fn State.retune(edit self, serial: Serial, scope: Scope, at: Moment, now: Mo
 
 spec fn later_of(recorded: Moment?, at: Moment) -> Moment? { max(recorded else at, at) }
 
+pub spec fn State.has_piano(self, serial: Serial) -> Bool { @pianos.row(serial) is not none }
+
 pub spec fn State.is_listed(self, serial: Serial, string: StringId) -> Bool {
   @pianos.row(serial) is some(piano) and piano.strings.has(string)
 }
@@ -191,16 +193,18 @@ pub spec fn State.is_stored_track(self, serial: Serial, track: Track) -> Bool {
     }
 }
 
+pub spec fn State.is_stored_piano(self, serial: Serial, tracks: [Track]) -> Bool {
+  @pianos.row(serial) is some(piano)
+    and tracks.size == piano.strings.size
+    and every index, track in tracks {
+      track.string == piano.strings[index] and @is_stored_track(serial, track)
+    }
+}
+
 // Returns a track for each string on a piano's list, whether or not it has been struck.
 pub fn State.tracks_of(self, serial: Serial) -> List<Track> {
-  claim fails == (@pianos.row(serial) is none)
-  claim if succeeds {
-    @pianos.row(serial) is some(piano)
-      and result.size == piano.strings.size
-      and every index, track in result {
-        track.string == piano.strings[index] and @is_stored_track(serial, track)
-      }
-  }
+  claim fails == not @has_piano(serial)
+  claim if succeeds { @is_stored_piano(serial, result) }
 
   @strings_of(serial).map(string => @track_of(serial, string))
 }

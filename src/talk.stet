@@ -81,8 +81,7 @@ fn respond(request: Request) -> Text {
       "OK"
     }
     :report(serial) => {
-      report =
-        store.read_state(database.state(), state => inspection.inspect(state.tracks_of(serial)))
+      report = store.read_state(database.state(), state => inspection.report_on(state, serial))
       replies.report(report)
     }
     :beats(serial) => {
