@@ -13,7 +13,32 @@ pub fn history(note: Note, strikes: [(Moment, Strike)]) -> Text {
   }))
 }
 
-pub fn report(found: Report) -> Text {
+pub fn report(found: Report) -> Text { listing(report_lines(found)) }
+
+fn report_lines(found: Report) -> List<Text> {
+  // The verdict comes first, and then there's one line for each entry of each list.
+  claim result[0].starts_with("verdict {found.verdict().name} ")
+  claim result.size
+    == 1
+      + found.slipping.size
+      + found.rough.size
+      + found.unmeasured.size
+      + found.unjudged.size
+      + found.unchecked.size
+  claim every slip in found.slipping {
+    any line in result { line.starts_with("slipping {slip.string} ") }
+  }
+
+  claim every string in found.unmeasured { result.has("unmeasured {string}") }
+  claim every string in found.unjudged { result.has("unjudged {string}") }
+
+  // No other line calls a string slipping.
+  claim every line in result {
+    if line.starts_with("slipping") {
+      any slip in found.slipping { line == describe_slip(slip) }
+    }
+  }
+
   verdict = "verdict {found.verdict().name} slipping={found.slipping.size} rough={found.rough.size}"
     + " unmeasured={found.unmeasured.size} unjudged={found.unjudged.size}"
     + " unchecked={found.unchecked.size}"
@@ -23,18 +48,22 @@ pub fn report(found: Report) -> Text {
   lines += found.unmeasured.map(string => "unmeasured {string}")
   lines += found.unjudged.map(string => "unjudged {string}")
   lines += found.unchecked.map(describe_interval)
-  listing(lines)
+  lines
 }
 
 pub fn beats(predicted: [Interval]) -> Text { listing(predicted.map(describe_interval)) }
 
 fn describe_slip(slip: Slip) -> Text {
+  claim result.starts_with("slipping {slip.string} ")
+
   span = slip.span
   "slipping {slip.string} fell={span.fall} neighbors_fell={span.neighbors_fall}"
     + " days={span.days().to_fixed(1)}"
 }
 
 fn describe_interval(interval: Interval) -> Text {
+  claim not result.starts_with("slipping")
+
   kind = "{interval.kind.title} {interval.kind.partials.0}:{interval.kind.partials.1}"
   match interval.sound {
     :smooth(beat) => "smooth {kind} {describe_beat(beat)}"

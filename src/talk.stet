@@ -5,6 +5,7 @@ import server/auth_throttle
 import server/config
 import server/listener
 import server/rules
+import server/saved_state
 import server/store
 import ./fitting
 import ./inspection
@@ -12,7 +13,7 @@ import ./intervals
 import ./protocol { Request }
 import ./rejection { Rejection }
 import ./replies
-import ./state { database, Strike }
+import ./state { database, State, Strike }
 
 const max_line_size = 4_096
 
@@ -24,6 +25,10 @@ pub const options: listener.Options = listener.Options {
 }
 
 pub fn handle_connection(edit connection: listener.Connection, tokens: config.Tokens) {
+  // Nothing is read or written for a client whose token wasn't accepted.
+  claim before respond(_) { auth_throttle.verify_token_text returned :valid(_) }
+  claim never uses saved_state.Store except [respond]
+
   if not sign_in(edit connection, tokens) { return }
   loop {
     connection.mark_idle()  // A shutdown doesn't wait for a connection that is between requests.
@@ -62,6 +67,36 @@ fn sign_in(edit connection: listener.Connection, tokens: config.Tokens) -> Bool 
 }
 
 fn respond(request: Request) -> Text {
+  // What's stored is what was asked for, and a strike's measurement is that of its own peaks.
+  claim before State.add_piano(_, serial, strings) {
+    request is :piano(asked, listed) and asked == serial and listed == strings
+  }
+
+  claim before State.retune(_, serial, scope, at, _) {
+    request is :retune(asked, time, named) and asked == serial and time == at and named == scope
+  }
+
+  claim before State.add_strike(_, serial, string, at, strike, _) {
+    request is :strike(asked, struck, time, peaks)
+      and asked == serial
+      and struck == string
+      and time == at
+      and identical(peaks, strike.peaks)
+      and strike.measurement == fitting.measure(string.note, peaks)
+  }
+
+  // A write is only confirmed once the store has confirmed it.
+  claim if succeeds and request is :piano(..) | :strike(..) | :retune(..) {
+    saved_state.Database.change returned _
+  }
+
+  // The report that's sent is the one for the piano that was named.
+  claim if succeeds and request is :report(serial) {
+    any inspection.report_on(_, asked) returned found {
+      asked == serial and result == replies.report(found)
+    }
+  }
+
   match request {
     :piano(serial, strings) => {
       database.change(rules.no_caller(), (state, _) => state.add_piano(serial, strings))
