@@ -50,11 +50,17 @@ pub fn measure(note: Note, peaks: [Hertz]) -> Measurement? {
     }
   }
 
+  // If strays crowd out the fullest series, a thinner one among them mustn't take its place.
+  winner = try fits.min_by(fit => (-fit.support(), fit.squared_error()))
+  if winner.is_crowded(note, distinct_peaks) { return none }
+
   // A proposal can win by bending to reach a stray far above the real partials. Starting again from
   // the line that most of its partials agree on lets go of that one.
-  winner = try fits.min_by(fit => (-fit.support(), fit.squared_error()))
   best = try grow_fit(note, lines.repeated_median(points_of(winner.partials)), distinct_peaks)
-  if best.is_octave_below(note, distinct_peaks) { return none }
+  if best.is_crowded(note, distinct_peaks) or best.is_octave_below(note, distinct_peaks) {
+    return none
+  }
+
   Measurement { tone: try best.curve.tone(note), partials: best.partials.size }
 }
 
@@ -76,7 +82,7 @@ fn possible_low_partials(note: Note, peaks: [Hertz]) -> List<Partial> {
 }
 
 // Each round fits the partials found so far, which predicts the others well enough to find more.
-// Returns none unless that ends in a convincing fit.
+// Returns none unless that ends with enough low partials.
 fn grow_fit(note: Note, seed: Line, peaks: [Hertz]) -> Fit? {
   var curve = try curve_of(note, seed), partials = List<Partial>()
   for _ in 0..refinements {
@@ -86,7 +92,7 @@ fn grow_fit(note: Note, seed: Line, peaks: [Hertz]) -> Fit? {
   }
 
   fit = Fit { curve, partials }
-  if fit.is_convincing(register_of(note), peaks) { fit } else { none }
+  if fit.low_partials(note).size >= register_of(note).needed { fit } else { none }
 }
 
 // For a stiff string, (hz / n)^2 is a straight line in n^2.
@@ -149,13 +155,16 @@ fn Fit.squared_error(self) -> F64 {
   @partials.sum(partial => @curve.error_cents(partial).powi(2))
 }
 
+fn Fit.low_partials(self, note: Note) -> List<Partial> {
+  @partials.filter(partial => partial.number <= register_of(note).window)
+}
+
 // Dense noise has a peak near any prediction, so the low partials also have to outnumber the strays
 // that lie among them.
-fn Fit.is_convincing(self, register: Register, peaks: [Hertz]) -> Bool {
-  low = @partials.filter(partial => partial.number <= register.window)
-  if low.size < register.needed { return false }
+fn Fit.is_crowded(self, note: Note, peaks: [Hertz]) -> Bool {
+  low = @low_partials(note)
   strays = peaks.count(hz => low[0].hz <= hz <= low[low.size - 1].hz) - low.size
-  strays < low.size
+  strays >= low.size
 }
 
 // The even partials of the note an octave below look just like this note's. Its odd ones give it

@@ -119,3 +119,28 @@ test "noise is taken for a string less than once in a hundred strikes" {
 test "any peaks at all get the same answer in either order" (note: Note, heard: List<Hertz>) {
   expect measure(note, heard) == measure(note, heard.reversed())
 }
+
+test "when strays crowd out a string's partials, they aren't measured in its place" {
+  real: List<Hertz> = [2108.04, 4269.97, 6537.44, 8958.04]
+  strays: List<Hertz> = [4375.92, 4444.86, 6690.61, 8096.03]
+  expect measure(96, real)?.partials == 4
+  expect measure(96, real + strays[1..]) == measure(96, real)
+  expect measure(96, real + strays) is none
+}
+
+test "any number of strays leaves a measurement as it was, or makes the strike unusable" {
+  count = each(4, 8, 16)
+
+  // The treble's few partials are the easiest to imitate, so it gets the most tries.
+  (lowest, highest, tries) = each((21, 108, 300), (84, 99, 3_000))
+  var rng = random.new(5)
+  for _ in 0..tries {
+    note = Note(rng.between(lowest, highest))
+    real = workshop.peaks(note, 60.0 * rng.float() - 30.0)
+    strays = List
+      .filled_by(count, _ => Hertz(20.0 + rng.float() * (real[real.size - 1] - 20.0)))
+      .filter(stray => real.all(hz => cents_between(hz, stray).abs() > 3.0))
+    found = measure(note, real + strays) else continue
+    expect found == measure(note, real)
+  }
+}
