@@ -1,3 +1,4 @@
+import random
 import ./workshop { morning }
 
 fn steady_piano(days: Size) -> List<Track> {
@@ -42,4 +43,26 @@ test "a falling grand with one string struck again has no fault, and only that s
   report = inspect(workshop.moving_grand(-4.0, "F#1.1"))
   expect report.verdict() == :incomplete
   expect report.unjudged.map(string => "{string}") == ["F#1.1"]
+}
+
+test "a piano that wanders all day has no fault, however it's struck and retuned" (seed: u64) {
+  var rng = random.new(seed), weather: List<F64> = [0.0], rate = 0.0
+  for minute in 0..3 * 24 * 60 {
+    // It keeps one rate for 20 minutes, of up to 10 cents an hour, and stays within 50 cents.
+    if minute % 20 == 0 { rate = (20.0 * rng.float() - 10.0) / 60.0 }
+    weather.push((weather[minute] + rate).clamp(-50.0, 50.0))
+  }
+
+  piano = workshop.strings("C4-C5:2").map(string => {
+    retuned_at = morning(0) + 1m * rng.between(-3_000, 1_500)
+    minutes = List.filled_by(6, index => index / 2 * 24 * 60 + rng.below(100))
+    strikes = Set.of(minutes).keys().sorted().map(minute => {
+      at = morning(0) + 1m * minute
+      (at, weather[minute] + 0.48 * rng.float() + if at <= retuned_at { 25.0 } else { 0.0 })
+    })
+
+    workshop.track(string, strikes, retuned_at)
+  })
+
+  expect inspect(piano).verdict() != :failed
 }

@@ -96,3 +96,47 @@ test "a pair of strings that's in doubt doesn't hide a rough one" {
   expect rough([struck_once("A4.1", 0.0, 0.0007), struck_once("A4.2", 3.0, 0.0007), late])
     == ["unison A4.1 A4.2"]
 }
+
+test "each interval has the partials, the notes and the tolerance that README.md gives" {
+  keys = workshop.strings("C0-B8:2").map(string => workshop.track(string, []))
+  intervals = predict(keys)
+  rows = Kind.all.map(kind => {
+    names = intervals.filter(it => it.kind == kind).map(it => keyboard.note_name(it.lower))
+    "{kind.title} {kind.semitones} {kind.partials.0}:{kind.partials.1}"
+      + " {names[0]}-{names[names.size - 1]} {kind.tolerance}"
+  })
+
+  expect rows == [
+    "unison 0 1:1 C0-B8 2.00",
+    "unison 0 6:6 C0-B2 2.00",
+    "third 4 5:4 F2-C4 6.00",
+    "fourth 5 4:3 C3-B4 4.00",
+    "fifth 7 3:2 C2-B4 4.00",
+    "octave 12 6:3 C0-B2 6.00",
+    "octave 12 4:2 C3-E4 4.00",
+    "octave 12 2:1 F4-B7 6.00",
+  ]
+}
+
+test "every beat is the difference of two partials, as the workshop works them out" {
+  for interval in predict(grand(string => F64(string.note % 5 - string.position))) {
+    :smooth(beat) | :rough(beat) = interval.sound else panic("they were all struck together")
+    lower_hz = heard_hz(beat.lower, interval.kind.partials.0)
+    expect (beat.rate - (heard_hz(beat.upper, interval.kind.partials.1) - lower_hz)).abs()
+      < lower_hz * 0.00001
+  }
+}
+
+fn heard_hz(string: StringId, partial: Int) -> F64 {
+  note = string.note
+  cents = workshop.tuned_cents(note) + F64(note % 5 - string.position)
+  workshop.partials(note, cents, workshop.stiffness_of(note), partial)[partial - 1]
+}
+
+test "strings are compared if their strikes are an hour apart, and no more" {
+  apart = each(1h, 1h + 1us)
+  second =
+    workshop.track(StringId { note: 69, position: 2 }, [(morning(0) + apart * each(-1, 1), 0.0)])
+  sound = predict([struck_once("A4.1", 0.0, 0.0007), second])[0].sound
+  expect (sound is :smooth(_)) == (apart == 1h)
+}

@@ -122,6 +122,9 @@ test "beats are predicted from the latest strikes, until a string is retuned" {
 
     expect send("tuner", "RETUNE p1 2027-02-01T08:03:00Z A4.2") == "OK"
     expect send("inspector", "BEATS p1") == "OK lines=1\nunchecked unison 1:1 A4 A4"
+    _ = send("rig", "STRIKE p1 A4.2 2027-02-01T08:04:00Z {a4_peaks}")
+    expect send("inspector", "BEATS p1")
+      == "OK lines=1\nsmooth unison 1:1 A4.1 A4.2 beats=0.00 expected=0.00 cents=0.00"
     expect send("inspector", "BEATS p2") == "ERR unknown_piano"
   })
 }
@@ -167,6 +170,35 @@ test "a loose string fails a sinking piano, which passes once it's retuned and s
     start([])
     sign_in(["after"])
     expect send("after", "REPORT p1") == clean_report
+  })
+}
+
+test "a report counts and lists every kind of finding at once" {
+  with_server(() => {
+    sign_in(["rig", "inspector", "tuner"])
+    expect send("rig", "PIANO p1 {small_list} A#4:1 B4-C5:2") == "OK strings=11"
+    sweep(morning(0), _ => 0.0)
+    expect send("tuner", "RETUNE p1 {morning(0) + 1h} G4.1 A4.1") == "OK"
+    sweep(morning(1), string => if "{string}" is "G4.1" | "A4.2" { -5.0 } else { 0.0 })
+    expect send("inspector", "REPORT p1") == """
+      OK lines=16
+      verdict failed slipping=1 rough=2 unmeasured=5 unjudged=4 unchecked=3
+      slipping A4.2 fell=5.00 neighbors_fell=0.00 days=1.0
+      rough unison 1:1 G4.1 G4.2 beats=1.13 expected=0.00 cents=5.00
+      rough unison 1:1 A4.1 A4.2 beats=-1.27 expected=0.00 cents=-5.00
+      unmeasured A#4.1
+      unmeasured B4.1
+      unmeasured B4.2
+      unmeasured C5.1
+      unmeasured C5.2
+      unjudged G4.1
+      unjudged G#4.1
+      unjudged G#4.2
+      unjudged A4.1
+      unchecked fourth 4:3 G4 C5
+      unchecked unison 1:1 B4 B4
+      unchecked unison 1:1 C5 C5
+      """
   })
 }
 

@@ -52,6 +52,10 @@ def string_name(note, position):
     return f"{LETTERS[note % 12]}{note // 12 - 1}.{position}"
 
 
+def positions(note):
+    return range(1, 2 + (note > 28) + (note > 46))
+
+
 def partials(note, cents, stiffness, count):
     first = 440 * 2 ** ((note - 69) / 12 + cents / 1200)
     numbers = range(1, count + 1)
@@ -82,17 +86,41 @@ def sweep_grand(serial, loose):
     assert rig.send(f"PIANO {serial} A0-E1:1 F1-A#2:2 B2-C8:3") == "OK strings=230"
     for day, weather in enumerate([0, -9, -7, -14]):
         for note in range(21, 109):
-            for position in range(1, 2 + (note > 28) + (note > 46)):
+            for position in positions(note):
                 string = string_name(note, position)
                 cents = tuned_cents(note) + weather - (1.2 * day if string in loose else 0)
                 reply = rig.strike(serial, string, day + note / 4000, noisy_peaks(note, cents, rng))
                 assert reply.startswith("OK usable"), (serial, string, reply)
 
 
+def sweep_falling_grand(serial):
+    """Strikes a grand at 10 seconds a string, while it falls 4 cents an hour on the third night."""
+    rig = Client()
+    assert rig.send(f"PIANO {serial} A0-E1:1 F1-A#2:2 B2-C8:3") == "OK strings=230"
+
+    def strike(note, position, day, seconds):
+        cents = tuned_cents(note) - (4 * seconds / 3600 if day == 2 else 0)
+        peaks = [hz for hz in partials(note, cents, stiffness_of(note), 14) if hz < 16_000]
+        reply = rig.strike(serial, string_name(note, position), day + seconds / 86_400, peaks)
+        assert reply.startswith("OK usable"), reply
+
+    strings = [(note, position) for note in range(21, 109) for position in positions(note)]
+    for day in range(3):
+        for index, (note, position) in enumerate(strings):
+            strike(note, position, day, 10 * index)
+    assert rig.listing(f"REPORT {serial}")[0].startswith("verdict passed")
+
+    # F#1.1 is struck again, long after its neighbors.
+    strike(30, 1, 2, 58 * 60)
+    report = rig.listing(f"REPORT {serial}")
+    assert report[0].startswith("verdict incomplete") and report[1] == "unjudged F#1.1", report
+
+
 def main():
     pianos = {"sound": [], "loose": ["A0.1", "F#3.2", "C8.3"], "unison": ["D5.1", "D5.2", "D5.3"]}
     with running_server(), ThreadPoolExecutor() as pool:
         list(pool.map(sweep_grand, pianos.keys(), pianos.values()))
+        sweep_falling_grand("falling")
 
     # That server was killed, so this one starts from what it had saved.
     with running_server() as server, ThreadPoolExecutor(100) as pool:
