@@ -169,8 +169,6 @@ fn median_fall(witnesses: [Witness]) -> Cents {
   ascending = witnesses.map(witness => witness.fall).sorted()
   middle = witnesses.size / 2
   proof splits_at(ascending, middle)
-  prove ascending.count(fall => fall < ascending[middle])
-    == witnesses.count(witness => witness.fall < ascending[middle])
   prove ascending.count(fall => fall <= ascending[middle])
     == witnesses.count(witness => witness.fall <= ascending[middle])
   ascending[middle]
@@ -189,9 +187,7 @@ fn nearest_witnesses(neighbors: [Track], from: Moment, to: Moment) -> List<Witne
   }
 
   var witnesses = List<Witness>()
-  for done, neighbor in neighbors {
-    invariant witnesses == neighbors[..done].filter_map(earlier => witness_of(earlier, from, to))
-
+  for neighbor in neighbors {
     if witnesses.size == max_neighbors { break }
     if witness_of(neighbor, from, to) is some(witness) { witnesses.push(witness) }
   }

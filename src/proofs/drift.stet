@@ -8,9 +8,6 @@ proof fn splits_at(ascending: [Cents], middle: Int) {
 
   claim ascending.count(fall => fall < ascending[middle]) <= middle
   claim ascending.count(fall => fall <= ascending[middle]) > middle
-
-  prove ascending[middle..].count(fall => fall < ascending[middle]) == 0
-  prove ascending[..middle + 1].count(fall => fall <= ascending[middle]) == middle + 1
 }
 
 proof fn falling_alone_is_a_slip(
@@ -32,8 +29,6 @@ proof fn falling_alone_is_a_slip(
   counts_witnesses(neighbors, start.at, end.at)
   prove every other in neighbors { outfell_all(start, end, other) }
   prove every witness in all { is_slip(fall - witness.fall, witness.time_apart) }
-  witnesses = witnesses_among(neighbors, start.at, end.at)
-  prove every witness in witnesses { is_slip(fall - witness.fall, witness.time_apart) }
 }
 
 proof fn counts_witnesses(neighbors: [Track], from: Moment, to: Moment) {

@@ -18,34 +18,8 @@ proof fn all_drift_together(
       every b in other.readings {
         is_equally_far(a, tuning.get(one.string) else 0, b, tuning.get(other.string) else 0)
       }
-    } by {
-      pair_is_equally_far(state, serial, tuning, (one.string, a.at), (other.string, b.at))
     }
-
-    two_drift_together(one, tuning.get(one.string) else 0, other, tuning.get(other.string) else 0)
   }
-}
-
-proof fn pair_is_equally_far(
-  state: State,
-  serial: Serial,
-  tuning: Map<StringId, Cents>,
-  one: (StringId, Moment),
-  other: (StringId, Moment),
-) {
-  require moves_as_one(state, serial, tuning)
-  claim if state.reading_at(serial, one.0, one.1) is some(a)
-      and state.reading_at(serial, other.0, other.1) is some(b) {
-    is_equally_far(a, tuning.get(one.0) else 0, b, tuning.get(other.0) else 0)
-  }
-}
-
-proof fn two_drift_together(one: Track, one_tuning: Cents, other: Track, other_tuning: Cents) {
-  require every a in one.readings {
-    every b in other.readings { is_equally_far(a, one_tuning, b, other_tuning) }
-  }
-
-  claim drift.drift_together(one, other)
 }
 
 proof fn slip_is_stored(state: State, serial: Serial, track: Track, piano: [Track]) {
