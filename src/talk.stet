@@ -85,6 +85,11 @@ fn respond(request: Request) -> Text {
       and strike.measurement == fitting.measure(string.note, peaks)
   }
 
+  // No write is skipped.
+  claim if succeeds and request is :piano(..) { State.add_piano returned _ }
+  claim if succeeds and request is :strike(..) { State.add_strike returned _ }
+  claim if succeeds and request is :retune(..) { State.retune returned _ }
+
   // A write is only confirmed once the store has confirmed it.
   claim if succeeds and request is :piano(..) | :strike(..) | :retune(..) {
     saved_state.Database.change returned _
