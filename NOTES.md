@@ -5,7 +5,7 @@ SPEC.md is a short brief, so these were decided without the owner.
 - **What else does passing take?** SPEC.md only asks for a usable measurement of every string. Here a piano also needs no rough interval, no slipping string, and enough strikes to judge both.
 - **Are the tolerances the factory's?** SPEC.md gives no numbers. Those in README.md come from common tuning practice, and have only met simulated pianos.
 - **Should a piano fail if all of it has gone flat?** Here it doesn't, since no string is at fault.
-- **How fast can a whole piano move?** Up to 20 cents an hour is allowed for. Some limit is needed, since a piano that jumps just as one string is struck looks exactly like that string slipping. A higher one would leave more real slips unjudged.
+- **How fast can a whole piano move?** Up to 20 cents an hour is allowed for, so beyond that, rule 1 can fail. Some limit is needed, since a piano that jumps just as one string is struck looks exactly like that string slipping. A higher one would leave more real slips unjudged.
 - **Does the rig strike related strings within an hour?** That's assumed, and a slower rig leaves the piano incomplete. Strings are cleared as if they'd been struck at once, so a piano that rises between their strikes can hide that much of a slip. Its movement can also tip an interval that's near its tolerance either way.
 - **Should a wrong entry be correctable?** Nothing can be withdrawn, so nobody can pass a piano by dropping a string. A mistyped list needs a new serial, and a retuning is the only way to set aside a wrong strike.
 

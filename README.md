@@ -57,11 +57,11 @@ A write is on disk before its `OK`, and any request can safely be sent twice. So
 ## Reading a report
 A piano has `failed` if anything is slipping or rough. Otherwise it's `incomplete` if any other line follows the verdict, and has `passed` if none does. Only a string's strikes since its latest retuning count. **Strings are compared only by strikes within an hour of each other,** so after a retuning, sweep the whole piano on two more days.
 
-The whole piano moves within that hour too, so it's allowed a cent for every 3 minutes between two strings' strikes. A difference that this could explain neither blames a string nor clears it. That makes no difference in a sweep at 10 seconds a string, but it does for a slow rig, or a string that's struck again much later.
+The whole piano moves within that hour too, so it's allowed a cent for every 3 minutes between two strings' strikes. A difference that this could explain neither blames a string nor clears it. That makes no difference in a usual grand's sweep at 10 seconds a string, but it does for a slow rig, or a string that's struck again much later.
 
 | Line | Meaning |
 |-|-|
-| `slipping` | Between its latest strike and one at least 12 hours earlier, the string fell over 2 cents further than the median of its neighbors. Those are the nearest 12 strings of other notes, within an octave, that were struck at both times. Against most of them, it also fell further than the piano could have moved between its strikes and theirs. |
+| `slipping` | Between its latest strike and one at least 12 hours earlier, the string fell over 2 cents further than the median of its neighbors. Those are the nearest 12 strings of other notes, within an octave, that were struck at both times. Beside most of them, the difference is both over 2 cents and more than the piano could have moved between its strikes and theirs. |
 | `rough` | The interval is further from equal temperament than the table below allows, at the partials that beat, and than the piano could have moved between the strikes. The line names its worst two strings. `beats` and `expected` are per second, and negative if the interval is narrow. |
 | `unmeasured` | The string has no strike that counts, or its latest was unusable. |
 | `unjudged` | The string doesn't yet have two such strikes in common with three neighbors, or it fell too far but the whole piano's movement could explain that. |
@@ -81,11 +81,21 @@ The whole piano moves within that hour too, so it's allowed a cent for every 3 m
 A string with stiffness B has partials in proportion to n·√(1 + Bn²). A strike is usable if its peaks fit such a series within 200 cents of the note. That takes 6 of the first 10 partials below C3, 4 of the first 6 below C6, and 3 of the first 4 from there up. They also have to outnumber the strays among them.
 
 ## What's proved
-- A string is never called slipping if it moved as all the others did, to within 2 cents, between the times that they were struck together.
-- A string's fall is the difference of two of its readings, at least 12 hours apart. No reading that's used, its own or a neighbor's, is from before the retuning that's stored for that string. That `RETUNE` stores the right time is only tested.
-- The inspection is given every string on the piano's list, and can't pass unless each has a measurement. Which strikes are usable, and that the measurement is the latest, are only tested.
-- A piano passes exactly when every string is judged to hold and every predicted interval is judged smooth.
+The spec's three rules are proved from the stored strikes and retunings to the report, whatever its verdict.
 
-Three more rules are checked on every write: a list never changes, a strike is never changed or removed, and a retuning's time never goes back.
+1. **No string is listed as slipping if the whole piano moves as one, at up to 10 cents an hour.** Each reading may also be a quarter of a cent out, and between strikes that are over an hour apart, the piano may move any amount. Nor is a string listed if it fell no further than the others, to within 2 cents, or a cent for every 3 minutes between their strikes if that's more. A piano that moves faster while it's being struck can still get a string blamed. That drift doesn't make an interval rough is only tested.
+2. **No fall is measured across a retuning.** `fell` is the difference of two of the string's own stored strikes, at least 12 hours apart, of which the second is its newest. Those, and the neighbors' strikes, all come after their strings' stored retunings. `RETUNE` leaves each string that it names with the later of its two times, and changes no other's.
+3. **A piano can't pass while a string on its list is unmeasured.** It's listed as `unmeasured` exactly when it has no strike since its retuning, or its newest is unusable. Which strikes are usable is only tested.
 
-The rest is only tested, on simulated pianos and not on a real rig's data. That includes the fit, the discarding of strays, the beat rates, that loose strings and rough intervals are found, the protocol, and that confirmed writes survive crashes and power failures. test/factory.py runs whole pianos through the built server, and slow/largest.py times it at its limits.
+These are proved too:
+- **Slipping strings are found.** A string is listed as `slipping` or `unjudged` exactly when the table above says so, and `neighbors_fell` is the median of its neighbors' falls, by their nearest strikes. So one that falls too far beside all of its neighbors is listed, if three were struck with it both times. That the line shows its worst span is only tested.
+- **No interval is missed.** Every pair of strings that the table of intervals covers is judged. An interval is `rough` exactly when one of its pairs is, and smooth only if all of them are within its tolerance. The table itself, the arithmetic of a beat, and that no interval is needlessly `unchecked` are only tested.
+- **The verdict follows from the lists.** A piano passes exactly when every string holds and every interval is smooth, and fails exactly when something is slipping or rough.
+- **The reply is that report,** for the piano that was asked about. It begins with the verdict, names every string that's slipping, unmeasured or unjudged, and calls no other slipping. The numbers in its lines, and the lines about intervals, are only tested.
+- **Writes store what was asked for.** A list, a strike or a retuning is only confirmed once it's been made and the store has confirmed it, and a repeat changes nothing. The stored data refuses one exactly when it names an unknown piano or string, conflicts with an earlier one, is dated in the future or is a string's 401st strike. That the server then says so, and refuses nothing else that's well formed, is only tested.
+- **No request can change a list, change or remove a strike, or move a retuning back.** Every write is checked for those as well.
+- **A connection can't reach the store until its token is accepted.**
+
+The proofs begin after a line is parsed, and end before the reply's lines are joined and sent. They take Stet's store and its check of tokens on trust, and say nothing of a request that panics.
+
+The rest is only tested, on simulated pianos and not on a real rig's data. That includes the fit, the discarding of strays, the protocol, `HISTORY`, the wording of `BEATS`, and that confirmed writes survive crashes and power failures. test/factory.py runs whole pianos through the built server, and slow/largest.py times it at its limits.
