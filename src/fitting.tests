@@ -98,6 +98,10 @@ test "hum isn't taken for the string that's nearest to it" {
   expect measure(35, List.filled_by(20, index => Hertz(60.0 * F64(index + 1)))) is none
 }
 
+test "nor is hum that the rig hears a few hundredths of a hertz out" {
+  expect measure(34, [59.99, 119.99, 179.99, 240.0, 300.03, 360.06]) is none
+}
+
 test "a note an octave or a fifth away isn't taken for this one" {
   note = Note(each(33..97))
   expect measure(note, workshop.peaks(note + each(-12, -7, 7, 12), 0.0)) is none
