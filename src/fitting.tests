@@ -102,6 +102,28 @@ test "nor is hum that the rig hears a few hundredths of a hertz out" {
   expect measure(34, [59.99, 119.99, 179.99, 240.0, 300.03, 360.06]) is none
 }
 
+// Each peak is a little out, with that standard deviation in cents.
+fn as_heard(peaks: [Hertz], error: F64, edit rng: random.Rng) -> List<Hertz> {
+  peaks.map(hz => Hertz(hz * overtones.ratio_of(error * rng.normal())))
+}
+
+test "no hum is usable, whatever the mains, the note and the rig's errors" {
+  base = each(50.0, 60.0, 100.0, 120.0)
+  var rng = random.new(3)
+  for _ in 0..2_000 {
+    hum = workshop.hum(base * (0.996 + 0.008 * rng.float()), rng.between(4, 20))
+    nearest = cents_between(440.0, base) / 100.0 + 69.5
+    note = Note(nearest.to_int_clamped(12, 119) + rng.between(-2, 2))
+    expect measure(note, as_heard(hum, 0.6 * rng.float(), edit rng)) is none
+  }
+}
+
+test "a string that has drifted to the very pitch of the mains is still measured" {
+  (note, cents) = each((31, 35.0), (35, -49.4), (43, 35.0), (47, -49.4))
+  found = measure(note, workshop.peaks(note, cents))
+  expect_tone(found, cents, workshop.stiffness_of(note), 0.01, 0.001)
+}
+
 test "a note an octave or a fifth away isn't taken for this one" {
   note = Note(each(33..97))
   expect measure(note, workshop.peaks(note + each(-12, -7, 7, 12), 0.0)) is none

@@ -25,6 +25,10 @@ pub fn peaks(note: Int, cents: F64) -> List<Hertz> {
   partials(note, cents, stiffness_of(note), count)
 }
 
+pub fn hum(base_hz: F64, count: Size) -> List<Hertz> {
+  List.filled_by(count, index => Hertz(base_hz * F64(index + 1)))
+}
+
 // How many cents a typical string's partial is above a whole multiple of its first.
 fn sharpness(note: Int, partial: Size) -> F64 {
   series = partials(note, 0.0, stiffness_of(note), partial)
