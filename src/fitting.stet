@@ -11,6 +11,10 @@ const highest_partial = 32
 const longest_gap = 2  // How many high partials in a row may be missing.
 const refinements = 3
 
+const hum_bases: List<F64> = [50.0, 60.0, 100.0, 120.0]  // Transformers hum at twice the mains.
+const mains_cents = 10.0  // How far the mains may seem to be from its proper frequency.
+const hum_spread_cents = 4.0  // How much a rig's errors may seem to stretch a hum.
+
 pub type Hertz = F64 where 1.0 <= it <= 100_000.0
 
 pub data Measurement { tone: Tone, partials: Size }
@@ -82,7 +86,7 @@ fn possible_low_partials(note: Note, peaks: [Hertz]) -> List<Partial> {
 }
 
 // Each round fits the partials found so far, which predicts the others well enough to find more.
-// Returns none unless that ends with enough low partials.
+// Returns none unless that ends with enough low partials, which aren't hum.
 fn grow_fit(note: Note, seed: Line, peaks: [Hertz]) -> Fit? {
   var curve = try curve_of(note, seed), partials = List<Partial>()
   for _ in 0..refinements {
@@ -92,7 +96,7 @@ fn grow_fit(note: Note, seed: Line, peaks: [Hertz]) -> Fit? {
   }
 
   fit = Fit { curve, partials }
-  if fit.low_partials(note).size >= register_of(note).needed { fit } else { none }
+  if fit.low_partials(note).size < register_of(note).needed or fit.is_hum() { none } else { fit }
 }
 
 // For a stiff string, (hz / n)^2 is a straight line in n^2.
@@ -157,6 +161,17 @@ fn Fit.squared_error(self) -> F64 {
 
 fn Fit.low_partials(self, note: Note) -> List<Partial> {
   @partials.filter(partial => partial.number <= register_of(note).window)
+}
+
+// A rig's errors can lend hum as much stiffness as a long bass string has, so it's known by its
+// frequencies instead.
+fn Fit.is_hum(self) -> Bool {
+  hum_bases.any(base => {
+    offsets = @partials.map(partial => cents_between(base * F64(partial.number), partial.hz))
+    offsets.all(
+      one => one.abs() <= mains_cents and offsets.all(other => one - other <= hum_spread_cents)
+    )
+  })
 }
 
 // Dense noise has a peak near any prediction, so the low partials also have to outnumber the strays
