@@ -44,6 +44,12 @@ test "phantom partials at twice a real one's frequency are discarded" {
   expect measure(33, real + phantoms) == measure(33, real)
 }
 
+test "phantoms aren't measured in the string's place when the hammer silences a real partial" {
+  series = workshop.partials(33, 0.0, 0.0001, 16)
+  heard = series[..7] + series[8..] + workshop.phantoms(series, 8, 16)
+  expect_tone(measure(33, heard), 0.0, 0.0001, 0.01, 0.001)
+}
+
 type Key = Int where 21 <= it <= 108
 
 test "strays, repeats and the order of the peaks change nothing" (key: Key, seed: u64) {

@@ -25,6 +25,15 @@ pub fn peaks(note: Int, cents: F64) -> List<Hertz> {
   partials(note, cents, stiffness_of(note), count)
 }
 
+// A string that's struck hard also sounds at the sums of its partials. These are the sums of equal
+// or adjacent ones, which fall just below the partials from `first` to `last`.
+pub fn phantoms(series: [Hertz], first: Int, last: Int) -> List<Hertz> {
+  List.filled_by(last - first + 1, index => {
+    number = first + index
+    Hertz(series[number / 2 - 1] + series[(number + 1) / 2 - 1])
+  })
+}
+
 pub fn hum(base_hz: F64, count: Size) -> List<Hertz> {
   List.filled_by(count, index => Hertz(base_hz * F64(index + 1)))
 }
