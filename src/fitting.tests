@@ -50,6 +50,25 @@ test "phantoms aren't measured in the string's place when the hammer silences a 
   expect_tone(measure(33, heard), 0.0, 0.0001, 0.01, 0.001)
 }
 
+test "a string's own partials are predicted, whichever phantoms are heard beside them" {
+  var rng = random.new(4)
+  for _ in 0..2_000 {
+    note = Note(rng.between(21, 72))
+    series = workshop.partials(note, 0.0, workshop.stiffness_of(note) * (0.5 + rng.float()), 24)
+    var real = copy series[..rng.between(10, 24)]
+    if rng.chance(0.7) { _ = real.remove(rng.between(6, 8)) }
+    first = rng.between(6, 12)
+    phantoms = workshop.phantoms(series, first, rng.between(first, 24))
+    found = measure(note, as_heard(real + phantoms, 0.15, edit rng))
+      else panic("the phantoms made it unusable")
+
+    // The intervals are checked at the lowest six, and the tightest allows each string a cent.
+    for number in 1..=6 {
+      expect cents_between(series[number - 1], found.tone.partial_hz(note, number)).abs() <= 1.0
+    }
+  }
+}
+
 type Key = Int where 21 <= it <= 108
 
 test "strays, repeats and the order of the peaks change nothing" (key: Key, seed: u64) {
