@@ -10,6 +10,8 @@ import ./overtones { Cents, Coefficient, Pitch, Stiffness, Tone, cents_between }
 const highest_partial = 32
 const longest_gap = 2  // How many high partials in a row may be missing.
 const refinements = 3
+const phantom_cents = 1.0  // How near a phantom is to the sum of two partials.
+const close_cents = 0.5    // How near most of a string's own partials are to its curve.
 
 const hum_bases: List<F64> = [50.0, 60.0, 100.0, 120.0]  // Transformers hum at twice the mains.
 const mains_cents = 10.0  // How far the mains may seem to be from its proper frequency.
@@ -55,7 +57,8 @@ pub fn measure(note: Note, peaks: [Hertz]) -> Measurement? {
   }
 
   // If strays crowd out the fullest series, a thinner one among them mustn't take its place.
-  winner = try fits.min_by(fit => (-fit.support(), fit.squared_error()))
+  leader = try fullest(fits)
+  winner = fullest(fits.filter(fit => leader.is_phantom_of(note, fit))) else leader
   if winner.is_crowded(note, distinct_peaks) { return none }
 
   // A proposal can win by bending to reach a stray far above the real partials. Starting again from
@@ -67,6 +70,8 @@ pub fn measure(note: Note, peaks: [Hertz]) -> Measurement? {
 
   Measurement { tone: try best.curve.tone(note), partials: best.partials.size }
 }
+
+fn fullest(fits: [Fit]) -> Fit? { fits.min_by(fit => (-fit.support(), fit.squared_error())) }
 
 // Lists each way that a peak could be one of the note's lowest partials.
 fn possible_low_partials(note: Note, peaks: [Hertz]) -> List<Partial> {
@@ -172,6 +177,27 @@ fn Fit.is_hum(self) -> Bool {
       one => one.abs() <= mains_cents and offsets.all(other => one - other <= hum_spread_cents)
     )
   })
+}
+
+// A string also sounds at the sums of its partials. Those phantoms make a limper series that shares
+// its lowest partials, and can be the fuller of the two.
+fn Fit.is_phantom_of(self, note: Note, source: Fit) -> Bool {
+  // A series that bends to reach a stray looks stiffer too, but it passes few of its peaks closely.
+  close = source.partials.count(partial => source.curve.error_cents(partial).abs() <= close_cents)
+  if 2 * close <= source.partials.size { return false }
+
+  distances = @partials
+    .filter(partial => source.curve.error_cents(partial).abs() > register_of(note).tolerance_cents)
+    .filter_map(partial => some(cents_between(try source.phantom_hz(partial.number), partial.hz)))
+  phantoms = distances.count(cents => cents.abs() <= phantom_cents)
+  phantoms >= 2 and 2 * phantoms > distances.size
+}
+
+// The phantom beside a partial is the sum of two equal or adjacent ones, if those were heard.
+fn Fit.phantom_hz(self, number: Int) -> F64? {
+  low = try @partials.first_where(partial => partial.number == number / 2)
+  high = try @partials.first_where(partial => partial.number == number - low.number)
+  low.hz + high.hz
 }
 
 // Dense noise has a peak near any prediction, so the low partials also have to outnumber the strays
