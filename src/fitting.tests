@@ -195,3 +195,8 @@ test "any number of strays leaves a measurement as it was, or makes the strike u
     expect found == measure(note, real)
   }
 }
+
+test "the key below isn't measured in a string's place when it's still ringing" {
+  struck = workshop.partials(64, 0.0, 0.00045, 7)
+  expect measure(64, struck + workshop.partials(63, 0.0, 0.00041, 8)) is none
+}
