@@ -200,3 +200,33 @@ test "the key below isn't measured in a string's place when it's still ringing" 
   struck = workshop.partials(64, 0.0, 0.00045, 7)
   expect measure(64, struck + workshop.partials(63, 0.0, 0.00041, 8)) is none
 }
+
+test "another string is never measured in the struck one's place" {
+  semitones = each(-2, -1, 0, 1, 2)
+  var rng = random.new(6)
+  for _ in 0..600 {
+    note = Note(rng.between(23, 106))
+    cents = 60.0 * rng.float() - 30.0
+    struck = as_heard(workshop.peaks(note, cents), 0.15, edit rng)
+    real = struck[..struck.size - rng.below(struck.size / 4 + 1)]
+
+    // A string of the same note only matters if their unison is rough.
+    apart = (2.0 + 18.0 * rng.float()) * if rng.chance(0.5) { 1.0 } else { -1.0 }
+    ringing = as_heard(workshop.peaks(note + semitones, cents + apart), 0.15, edit rng)
+    found = measure(note, real + ringing[..rng.between(1, ringing.size)]) else continue
+    expect (F64(found.tone.pitch) - cents).abs() <= 1.0
+  }
+}
+
+test "a string is still measured if another is heard only half as fully" {
+  note = Note(each(21..84))
+  real = workshop.peaks(note, 0.0)
+  faint = workshop.peaks(note, each(-100.0, -8.0, 8.0, 100.0))[..real.size / 2]
+  expect_tone(measure(note, real + faint), 0.0, workshop.stiffness_of(note), 0.01, 0.001)
+}
+
+test "two strays that line up with a real partial aren't another string" {
+  real: List<Hertz> = [4145.43, 8603.35, 13650.53]
+  expect measure(108, real)?.partials == 3
+  expect measure(108, real + [4223.12, 13271.73]) == measure(108, real)
+}
