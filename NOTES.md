@@ -32,6 +32,7 @@ SPEC.md is a short brief, so these were decided without the owner.
 - A strike is unusable if it sounds like the octave below, or its stiffness is under 0.00001. The most stiffness allowed is 0.002 below C3, 0.01 below C6 and 0.05 from there up.
 - A series is hum, and is discarded, if it's within 10 cents of the multiples of 50, 60, 100 or 120 Hz and stretches by no more than 4 cents. So a string that has drifted to one of those pitches needs more partials than usual.
 - A series that's made of the sums of another's partials is that string's phantoms, and the other is measured.
-- The rig is trusted to name the string that it struck. The next key's sound is taken for a string that's a semitone out.
+- A strike is unusable if it has enough partials of two strings that are over a cent apart, unless one stands out. Of two keys, that's one that has more partials and is nearer the note. Of two strings of one key, it's one that has twice as many.
+- The rig is trusted to name the string that it struck. The next key's sound, if it's heard alone, is taken for a string that's a semitone out.
 - A serial is 1 to 64 letters, digits, dots, hyphens or underscores. A line has at most 4,096 bytes, a strike at most 64 peaks from 1 to 100,000 Hz, and a string at most 400 strikes.
 - A connection is closed after 30 idle minutes, or if a line takes over 30 seconds to arrive.

@@ -2,7 +2,8 @@
 //
 // A rig doesn't say which peak is which partial. Some partials are missing, and some peaks are
 // strays, which would drag a plain least-squares fit. So each pair of peaks that could be two low
-// partials proposes a string, and the proposal with the fullest series of partials wins.
+// partials proposes a string, and the proposal with the fullest series of partials wins, unless
+// it's hum or phantoms, or a second string could as well be the one that was struck.
 import ./keyboard { Note }
 import ./lines { Line, Point }
 import ./overtones { Cents, Coefficient, Pitch, Stiffness, Tone, cents_between }
@@ -10,8 +11,11 @@ import ./overtones { Cents, Coefficient, Pitch, Stiffness, Tone, cents_between }
 const highest_partial = 32
 const longest_gap = 2  // How many high partials in a row may be missing.
 const refinements = 3
-const phantom_cents = 1.0  // How near a phantom is to the sum of two partials.
-const close_cents = 0.5    // How near most of a string's own partials are to its curve.
+
+const close_cents = 0.5    // Most of a string's own partials are this near its curve.
+const rival_cents = 1.0    // A second string's partials are further from it than this.
+const phantom_cents = 1.0  // A phantom is this near the sum of two partials.
+const quarter_tone = 50.0
 
 const hum_bases: List<F64> = [50.0, 60.0, 100.0, 120.0]  // Transformers hum at twice the mains.
 const mains_cents = 10.0  // How far the mains may seem to be from its proper frequency.
@@ -68,6 +72,9 @@ pub fn measure(note: Note, peaks: [Hertz]) -> Measurement? {
     return none
   }
 
+  // The peaks don't say which of two strings was struck.
+  if fits.any(fit => best.is_rivaled_by(note, fit)) { return none }
+
   Measurement { tone: try best.curve.tone(note), partials: best.partials.size }
 }
 
@@ -123,7 +130,7 @@ fn curve_of(note: Note, line: Line) -> Curve? {
 // Returns none if no string of this note sounds like that.
 fn Curve.tone(self, note: Note) -> Tone? {
   if @stiffness > register_of(note).max_stiffness { return none }
-  pitch = try Cents.from_float(cents_between(overtones.table_hz(note), @first_hz), :half_even)
+  pitch = try Cents.from_float(@pitch(note), :half_even)
   stiffness = try Coefficient.from_float(@stiffness, :half_even)
   Tone { pitch: try Pitch.of(pitch), stiffness: try Stiffness.of(stiffness) }
 }
@@ -146,6 +153,8 @@ fn Curve.find_partials(self, note: Note, peaks: [Hertz]) -> List<Partial> {
 
   partials
 }
+
+fn Curve.pitch(self, note: Note) -> F64 { cents_between(overtones.table_hz(note), @first_hz) }
 
 fn Curve.hz(self, number: Int) -> F64 { @first_hz * overtones.partial_ratio(number, @stiffness) }
 
@@ -198,6 +207,22 @@ fn Fit.phantom_hz(self, number: Int) -> F64? {
   low = try @partials.first_where(partial => partial.number == number / 2)
   high = try @partials.first_where(partial => partial.number == number - low.number)
   low.hz + high.hz
+}
+
+// Whether the other is a second string, which could as well be the one that was struck.
+fn Fit.is_rivaled_by(self, note: Note, other: Fit) -> Bool {
+  rest = Fit { ..other, partials: other.partials.filter(partial => not @partials.has(partial)) }
+  apart = rest.low_partials(note).count(partial => @curve.error_cents(partial).abs() > rival_cents)
+  if apart < register_of(note).needed or other.is_phantom_of(note, self) { return false }
+
+  // Of two different keys, the winner has to be both the nearer to the note and the fuller. Of two
+  // strings of one key, it has to be twice as full.
+  further = other.curve.pitch(note).abs() - @curve.pitch(note).abs()
+  if further.abs() > quarter_tone {
+    further < 0.0 or rest.partials.size >= @partials.size
+  } else {
+    2 * rest.partials.size > @partials.size
+  }
 }
 
 // Dense noise has a peak near any prediction, so the low partials also have to outnumber the strays
