@@ -60,9 +60,10 @@ pub fn measure(note: Note, peaks: [Hertz]) -> Measurement? {
     }
   }
 
-  // If strays crowd out the fullest series, a thinner one among them mustn't take its place.
   leader = try fullest(fits)
   winner = fullest(fits.filter(fit => leader.is_phantom_of(note, fit))) else leader
+
+  // If strays crowd out the fullest series, a thinner one among them mustn't take its place.
   if winner.is_crowded(note, distinct_peaks) { return none }
 
   // A proposal can win by bending to reach a stray far above the real partials. Starting again from
