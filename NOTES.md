@@ -2,19 +2,22 @@
 
 ## Open questions
 SPEC.md is a short brief, so these were decided without the owner.
+- **Is a run of notes that falls together slipping?** Here it isn't, once it's half of a string's 12 neighbors. If C6 and C#6 fall 4 cents, the piano fails, but if D6 falls with them, it passes. At 30 cents it fails on its octaves, with no string listed as slipping. Comparing with the whole octave on each side would find such a run, but would blame the edge of a bass section that the weather moves as one.
+- **May a late second strike clear a string?** Here strings are cleared as if they'd been struck at once. So a C#1 that has slipped 5 cents fails a piano that's rising 4 cents an hour, and passes if it's struck again 58 minutes later. A rough unison can be cleared likewise. Clearing only by strikes within a few minutes of each other would limit that, but a slow rig could never pass a piano, and each second strike would need its neighbors and intervals struck too.
+- **Should a slip stand until that string is retuned?** Here only falls up to its latest strike count, and only beside neighbors that haven't been retuned since. So a piano can pass once a slipping string is pulled up with no `RETUNE`, or once its neighbors are retuned. If slips stood, one bad reading would fail a piano until that string's retuning.
 - **What else does passing take?** SPEC.md only asks for a usable measurement of every string. Here a piano also needs no rough interval, no slipping string, and enough strikes to judge both.
 - **Are the tolerances the factory's?** SPEC.md gives no numbers. Those in README.md come from common tuning practice, and have only met simulated pianos.
 - **Should a piano fail if all of it has gone flat?** Here it doesn't, since no string is at fault.
-- **How fast can a whole piano move?** Up to 20 cents an hour is allowed for, so beyond that, rule 1 can fail. Some limit is needed, since a piano that jumps just as one string is struck looks exactly like that string slipping. A higher one would leave more real slips unjudged.
-- **Does the rig strike related strings within an hour?** That's assumed, and a slower rig leaves the piano incomplete. Strings are cleared as if they'd been struck at once, so a piano that rises between their strikes can hide that much of a slip. Its movement can also tip an interval that's near its tolerance either way.
-- **Should a wrong entry be correctable?** Nothing can be withdrawn, so nobody can pass a piano by dropping a string. A mistyped list needs a new serial, and a retuning is the only way to set aside a wrong strike.
+- **How fast can a whole piano move?** Up to 20 cents an hour is allowed for, so beyond that, rule 1 can fail. At 30 cents an hour, a string that's struck again 58 minutes later is blamed, and at 100, so is the last string of a plain sweep. Some limit is needed, since a piano that jumps just as one string is struck looks exactly like that string slipping. A higher one would leave more real slips unjudged.
+- **Does the rig strike related strings within an hour?** That's assumed, and a slower rig leaves the piano incomplete. Within that hour, the piano's movement can tip an interval that's near its tolerance either way.
+- **Should a wrong entry be correctable?** Nothing can be withdrawn, so nobody can pass a piano by dropping a string. A mistyped list needs a new serial, and a retuning is the only way to set aside a wrong strike. So if the rig once hits the key above, that string is later listed as slipping by 100 cents, even if it was struck again at once.
 
 ## Rules that always hold
 1. A whole piano drifting together is never blamed on individual strings.
 2. Drift is never measured across a recorded retuning.
 3. A piano can't pass until every string on its list has a usable measurement.
 4. A piano with a rough interval or a slipping string doesn't pass.
-5. Stray peaks don't change a string's measurement, unless they land where its overtones could be.
+5. Stray peaks may make a strike unusable, but they don't change its measurement, unless they land where the string's overtones could be.
 6. Beats come from the strings' own overtones, so a well-stretched piano isn't called rough.
 7. Nothing that the server has confirmed is lost, and sending it again doesn't count it twice.
 
@@ -31,8 +34,9 @@ SPEC.md is a short brief, so these were decided without the owner.
 - A strike is unusable if strays crowd out its fullest series of partials, even if a thinner series would fit.
 - A strike is unusable if it sounds like the octave below, or its stiffness is under 0.00001. The most stiffness allowed is 0.002 below C3, 0.01 below C6 and 0.05 from there up.
 - A series is hum, and is discarded, if it's within 10 cents of the multiples of 50, 60, 100 or 120 Hz and stretches by no more than 4 cents. So a string that has drifted to one of those pitches needs more partials than usual.
-- A series that's made of the sums of another's partials is that string's phantoms, and the other is measured.
+- A series that's made of the sums of another's partials is that string's phantoms, and the other is measured. That takes two phantoms that are too far from its partials to pass for them.
 - A strike is unusable if it has enough partials of two strings that are over a cent apart, unless one stands out. Of two keys, that's one that has more partials and is nearer the note. Of two strings of one key, it's one that has twice as many.
+- A strike keeps the fit that it got on arrival, even if a later version of the server would fit it differently.
 - The rig is trusted to name the string that it struck. The next key's sound, if it's heard alone, is taken for a string that's a semitone out.
 - A serial is 1 to 64 letters, digits, dots, hyphens or underscores. A line has at most 4,096 bytes, a strike at most 64 peaks from 1 to 100,000 Hz, and a string at most 400 strikes.
 - A connection is closed after 30 idle minutes, or if a line takes over 30 seconds to arrive.
