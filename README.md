@@ -57,7 +57,7 @@ A write is on disk before its `OK`, and any request can safely be sent twice. So
 ## Reading a report
 A piano has `failed` if anything is slipping or rough. Otherwise it's `incomplete` if any other line follows the verdict, and has `passed` if none does. Only a string's strikes since its latest retuning count. **Strings are compared only by strikes within an hour of each other,** so after a retuning, sweep the whole piano on two more days.
 
-The whole piano moves within that hour too, so it's allowed a cent for every 3 minutes between two strings' strikes. A difference that this could explain neither blames a string nor clears it. That makes no difference in a usual grand's sweep at 10 seconds a string, but it does for a slow rig, or a string that's struck again much later.
+The whole piano moves within that hour too, so it's allowed a cent for every 3 minutes between two strings' strikes. A difference that's over its tolerance, but that this could explain, neither blames a string nor clears it. That makes no difference in a usual grand's sweep at 10 seconds a string, but it does for a slow rig, or a string that's struck again much later. A difference that's within its tolerance is always cleared, so **the piano's movement can hide a fault in a string that's struck long after the others.**
 
 | Line | Meaning |
 |-|-|
@@ -88,14 +88,14 @@ The spec's three rules are proved from the stored strikes and retunings to the r
 3. **A piano can't pass while a string on its list is unmeasured.** It's listed as `unmeasured` exactly when it has no strike since its retuning, or its newest is unusable. Which strikes are usable is only tested.
 
 These are proved too:
-- **Slipping strings are found.** A string is listed as `slipping` or `unjudged` exactly when the table above says so, and `neighbors_fell` is the median of its neighbors' falls, by their nearest strikes. So one that falls too far beside all of its neighbors is listed, if three were struck with it both times. That the line shows its worst span is only tested.
+- **A string that slips alone is found.** A string is listed as `slipping` or `unjudged` exactly when the table above says so, and `neighbors_fell` is the median of its neighbors' falls, by their nearest strikes. So one that falls too far beside all of its neighbors is listed, if three were struck with it both times. But three adjacent notes that fall together can vouch for each other, and then only their intervals can fail the piano. That the line shows its worst span is only tested.
 - **No interval is missed.** Every pair of strings that the table of intervals covers is judged. An interval is `rough` exactly when one of its pairs is, and smooth only if all of them are within its tolerance. The table itself, the arithmetic of a beat, and that no interval is needlessly `unchecked` are only tested.
 - **The verdict follows from the lists.** A piano passes exactly when every string holds and every interval is smooth, and fails exactly when something is slipping or rough.
 - **The reply is that report,** for the piano that was asked about. It begins with the verdict, names every string that's slipping, unmeasured or unjudged, and calls no other slipping. The numbers in its lines, and the lines about intervals, are only tested.
-- **Writes store what was asked for.** A list, a strike or a retuning is only confirmed once it's been made and the store has confirmed it, and a repeat changes nothing. The stored data refuses one exactly when it names an unknown piano or string, conflicts with an earlier one, is dated in the future or is a string's 401st strike. That the server then says so, and refuses nothing else that's well formed, is only tested.
+- **Writes store what was asked for.** A list, a strike or a retuning only succeeds once it's been made and the store has confirmed it, and a repeat changes nothing. The stored data refuses one exactly when it names an unknown piano or string, conflicts with an earlier one, is dated in the future or is a string's 401st strike. That a write which is refused or fails gets `ERR`, and that nothing else that's well formed is refused, are only tested.
 - **No request can change a list, change or remove a strike, or move a retuning back.** Every write is checked for those as well.
 - **A connection can't reach the store until its token is accepted.**
 
-The proofs begin after a line is parsed, and end before the reply's lines are joined and sent. They take Stet's store and its check of tokens on trust, and say nothing of a request that panics.
+The proofs begin after a line is parsed, and end before the reply's lines are joined and sent. They take each strike's fitted pitch and stiffness, Stet's store and its check of tokens on trust, and say nothing of a request that panics.
 
 The rest is only tested, on simulated pianos and not on a real rig's data. That includes the fit, the discarding of strays, the protocol, `HISTORY`, the wording of `BEATS`, and that confirmed writes survive crashes and power failures. test/factory.py runs whole pianos through the built server, and slow/largest.py times it at its limits.
