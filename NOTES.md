@@ -3,13 +3,6 @@
 ## Open questions
 SPEC.md is a short brief, so these were decided without the owner.
 - **Is a run of notes that falls together slipping?** Here it isn't, once it's half of a string's 12 neighbors. If C6 and C#6 fall 4 cents, the piano fails, but if D6 falls with them, it passes. At 30 cents it fails on its octaves, with no string listed as slipping. Comparing with the whole octave on each side would find such a run, but would blame the edge of a bass section that the weather moves as one.
-- **May a late second strike clear a string?** Here strings are cleared as if they'd been struck at once. So a C#1 that has slipped 5 cents fails a piano that's rising 4 cents an hour, and passes if it's struck again 58 minutes later. A rough unison can be cleared likewise. Clearing only by strikes within a few minutes of each other would limit that, but a slow rig could never pass a piano, and each second strike would need its neighbors and intervals struck too.
-- **Should a slip stand until that string is retuned?** Here only falls up to its latest strike count, and only beside neighbors that haven't been retuned since. So a piano can pass once a slipping string is pulled up with no `RETUNE`, or once its neighbors are retuned. If slips stood, one bad reading would fail a piano until that string's retuning.
-- **What else does passing take?** SPEC.md only asks for a usable measurement of every string. Here a piano also needs no rough interval, no slipping string, and enough strikes to judge both.
-- **Are the tolerances the factory's?** SPEC.md gives no numbers. Those in README.md come from common tuning practice, and have only met simulated pianos.
-- **Should a piano fail if all of it has gone flat?** Here it doesn't, since no string is at fault.
-- **How fast can a whole piano move?** Up to 20 cents an hour is allowed for, so beyond that, rule 1 can fail. At 30 cents an hour, a string that's struck again 58 minutes later is blamed, and at 100, so is the last string of a plain sweep. Some limit is needed, since a piano that jumps just as one string is struck looks exactly like that string slipping. A higher one would leave more real slips unjudged.
-- **Does the rig strike related strings within an hour?** That's assumed, and a slower rig leaves the piano incomplete. Within that hour, the piano's movement can tip an interval that's near its tolerance either way.
 - **Should a wrong entry be correctable?** Nothing can be withdrawn, so nobody can pass a piano by dropping a string. A mistyped list needs a new serial, and a retuning is the only way to set aside a wrong strike. So if the rig once hits the key above, that string is later listed as slipping by 100 cents, even if it was struck again at once.
 
 ## Rules that always hold
@@ -26,6 +19,12 @@ SPEC.md is a short brief, so these were decided without the owner.
 - Strikes and retunings take effect by their times, in whatever order they arrive. A strike at the very time of a retuning counts as before it.
 - A time more than 5 minutes ahead of the server's clock is refused.
 - A second list for a serial, or a second strike of a string at the same time, is refused unless it's the same as the first.
+- A list or a retuning can't be corrected, so nobody can pass a piano by dropping a string. A mistyped list needs a new serial.
+- The piano's overall pitch isn't part of the verdict.
+- The whole piano may move up to 20 cents an hour, and beyond that, rule 1 can fail. One that jumps just as a string is struck looks exactly like that string slipping.
+- A rig that takes over an hour between related strings leaves the piano incomplete. Within that hour, the piano's movement can tip an interval that's near its tolerance either way.
+- A late second strike may clear a string or an interval. A string that has slipped 5 cents, on a piano that's rising 4 cents an hour, passes if it's struck again 58 minutes later.
+- A slip only shows beside neighbors that haven't been retuned since, so retuning them can clear it.
 - A verdict is worked out afresh for each report, so a later strike or retuning can take a pass away.
 - A fall that the whole piano might explain keeps a string unjudged until a later sweep settles it. If it's the earlier of the two strikes that was far from the neighbors', that can take a retuning.
 - A string that rises against its neighbors isn't slipping, though its intervals may be rough.

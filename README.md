@@ -55,7 +55,7 @@ Notes run from `C0` to `B8`, with sharps and no flats. `F#3.2` is the second str
 A write is on disk before its `OK`, and any request can safely be sent twice. So after `ERR try_again` or a lost reply, send it again. The server closes the connection after `ERR not_signed_in`, `ERR unknown_command` and `ERR line_too_long`. src/rejection.stet lists the other errors, and NOTES.md has the limits.
 
 ## Reading a report
-A piano has `failed` if anything is slipping or rough. Otherwise it's `incomplete` if any other line follows the verdict, and has `passed` if none does. Only a string's strikes since its latest retuning count. **Strings are compared only by strikes within an hour of each other,** so after a retuning, sweep the whole piano on two more days.
+A piano has `failed` if anything is slipping or rough. Otherwise it's `incomplete` if any other line follows the verdict, and has `passed` if none does. Only a string's strikes since its latest retuning count. **Strings are compared only by strikes within an hour of each other,** so after a retuning, sweep the whole piano on two more days. Only falls up to a string's latest strike count, so **a string that's pulled up with no `RETUNE` loses its slip.**
 
 The whole piano moves within that hour too, so it's allowed a cent for every 3 minutes between two strings' strikes. A difference that's over its tolerance, but that this could explain, neither blames a string nor clears it. That makes no difference in a usual grand's sweep at 10 seconds a string, but it does for a slow rig, or a string that's struck again much later. A difference that's within its tolerance is always cleared, so **the piano's movement can hide a fault in a string that's struck long after the others.**
 
