@@ -24,6 +24,12 @@ test "loose strings are found, even at the ends, while the piano rises or falls"
   expect slipping(piano) == loose
 }
 
+test "three adjacent notes that fall together are all found" {
+  fall = each(4.0, 30.0)
+  piano = grand((string, day) => if day > 0 and 84 <= string.note <= 86 { -fall } else { 0.0 })
+  expect slipping(piano) == workshop.strings("C6-D6:3").map(string => "{string}")
+}
+
 test "a string that holds while the piano falls isn't blamed, and nor are its neighbors" {
   piano = grand((string, day) => if "{string}" == "C4.1" { 0.0 } else { -6.0 * F64(day) })
   expect slipping(piano).is_empty()
