@@ -65,6 +65,21 @@ pub fn judge(track: Track, piano: [Track]) -> Drift {
     result is :slipping(_)
   }
 
+  // Up to six adjacent notes can't vouch for each other, whatever the rest of them did.
+  claim every lowest: Int {
+    if track.latest is some(end)
+        and any start in track.readings { fell_in_a_run(track, lowest, start, end, piano) } {
+      result is not :holding(_)
+    }
+  }
+
+  claim every lowest: Int {
+    if track.latest is some(end)
+        and any start in track.readings { slipped_in_a_run(track, lowest, start, end, piano) } {
+      result is :slipping(_)
+    }
+  }
+
   // It's slipping if any span shows that, and holds if one shows that and none leaves a doubt.
   claim (result is :slipping(_))
     == (track.latest is some(end)

@@ -30,6 +30,32 @@ test "three adjacent notes that fall together are all found" {
   expect slipping(piano) == workshop.strings("C6-D6:3").map(string => "{string}")
 }
 
+type Key = Int where 21 <= it <= 108
+type RunSize = Int where 1 <= it <= 6
+type Hundredths = Int where 201 <= it <= 900
+
+test "no run of up to six loose notes is cleared, and every other string is" (
+  lowest: Key,
+  size: RunSize,
+  hundredths: Hundredths,
+  weather: i8,
+) {
+  fall = F64(hundredths) / 100.0
+  piano = grand((string, day) => {
+    is_loose = day == 2 and lowest <= string.note < lowest + size
+    F64(weather) * F64(day) / 4.0 - if is_loose { fall } else { 0.0 }
+  })
+
+  for track in piano {
+    drift = judge(track, piano)
+    is_loose = lowest <= track.string.note < lowest + size
+    expect (drift is :holding(_)) == not is_loose
+
+    // An octave is up to 38 strings, in which the piano may move 2.11 cents on each day.
+    if is_loose and fall > 4.22 { expect drift is :slipping(_) }
+  }
+}
+
 test "a string that holds while the piano falls isn't blamed, and nor are its neighbors" {
   piano = grand((string, day) => if "{string}" == "C4.1" { 0.0 } else { -6.0 * F64(day) })
   expect slipping(piano).is_empty()

@@ -53,6 +53,62 @@ spec fn outfell_all(start: Reading, end: Reading, other: Track) -> Bool {
   }
 }
 
+// The string is in the run of six notes from `lowest` up, and fell over 2 cents further than all of
+// its neighbors outside that run. At least six of those notes were struck at both times.
+spec fn fell_in_a_run(
+  track: Track,
+  lowest: Int,
+  start: Reading,
+  end: Reading,
+  piano: [Track],
+) -> Bool {
+  end.at - start.at >= 12h
+    and is_in_run(lowest, track.string.note)
+    and struck_notes(track, start.at, end.at, piano).count(note => not is_in_run(lowest, note)) >= 6
+    and every other in piano {
+      if is_neighbor(track, other) and not is_in_run(lowest, other.string.note) {
+        fell_further(start, end, other)
+      }
+    }
+}
+
+// It also fell further than the whole piano's movement could explain.
+spec fn slipped_in_a_run(
+  track: Track,
+  lowest: Int,
+  start: Reading,
+  end: Reading,
+  piano: [Track],
+) -> Bool {
+  fell_in_a_run(track, lowest, start, end, piano) and every other in piano {
+    if is_neighbor(track, other) and not is_in_run(lowest, other.string.note) {
+      outfell_all(start, end, other)
+    }
+  }
+}
+
+spec fn is_in_run(lowest: Int, note: Int) -> Bool { lowest <= note < lowest + 6 }
+
+// The other notes within an octave that have a string which was struck at both times.
+spec fn struck_notes(track: Track, from: Moment, to: Moment, piano: [Track]) -> [Int] {
+  range_list(12, 120).filter(note => any other in piano {
+    other.string.note == note
+      and is_neighbor(track, other)
+      and was_struck_near(other, from)
+      and was_struck_near(other, to)
+  })
+}
+
+spec fn fell_further(start: Reading, end: Reading, other: Track) -> Bool {
+  every first in other.readings {
+    every last in other.readings {
+      if is_near(start.at, first) and is_near(end.at, last) {
+        (start.tone.pitch - end.tone.pitch) - (first.tone.pitch - last.tone.pitch) > 2
+      }
+    }
+  }
+}
+
 // The track fell that far between two of its readings, near those times.
 pub spec fn fell_by(track: Track, fall: Cents, from: Moment, to: Moment) -> Bool {
   any first in track.readings {
