@@ -2,7 +2,6 @@
 
 ## Open questions
 SPEC.md is a short brief, so these were decided without the owner.
-- **Is a run of notes that falls together slipping?** Here it isn't, once it's half of a string's 12 neighbors. If C6 and C#6 fall 4 cents, the piano fails, but if D6 falls with them, it passes. At 30 cents it fails on its octaves, with no string listed as slipping. Comparing with the whole octave on each side would find such a run, but would blame the edge of a bass section that the weather moves as one.
 - **Should a wrong entry be correctable?** Nothing can be withdrawn, so nobody can pass a piano by dropping a string. A mistyped list needs a new serial, and a retuning is the only way to set aside a wrong strike. So if the rig once hits the key above, that string is later listed as slipping by 100 cents, even if it was struck again at once.
 
 ## Rules that always hold
@@ -13,6 +12,7 @@ SPEC.md is a short brief, so these were decided without the owner.
 5. Stray peaks may make a strike unusable, but they don't change its measurement, unless they land where the string's overtones could be.
 6. Beats come from the strings' own overtones, so a well-stretched piano isn't called rough.
 7. Nothing that the server has confirmed is lost, and sending it again doesn't count it twice.
+8. Up to six adjacent notes that fall together can't vouch for each other, if six other notes within an octave were struck with them.
 
 ## Other rules
 - Every token may use every command.
@@ -28,6 +28,7 @@ SPEC.md is a short brief, so these were decided without the owner.
 - A verdict is worked out afresh for each report, so a later strike or retuning can take a pass away.
 - A fall that the whole piano might explain keeps a string unjudged until a later sweep settles it. If it's the earlier of the two strikes that was far from the neighbors', that can take a retuning.
 - A string that rises against its neighbors isn't slipping, though its intervals may be rough.
+- The edge of a section that moves as one can be listed as slipping, if a note just inside it wasn't struck at both times.
 - A piano can't pass if one of its strings has fewer than three strings of other notes within an octave.
 - A peak is a stray if it's over 3 cents from every partial, or 1.5 cents from C6 up. So is one beyond the 32nd partial, or a high one that follows three missing partials.
 - A strike is unusable if strays crowd out its fullest series of partials, even if a thinner series would fit.

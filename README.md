@@ -57,15 +57,19 @@ A write is on disk before its `OK`, and any request can safely be sent twice. So
 ## Reading a report
 A piano has `failed` if anything is slipping or rough. Otherwise it's `incomplete` if any other line follows the verdict, and has `passed` if none does. Only a string's strikes since its latest retuning count. **Strings are compared only by strikes within an hour of each other,** so after a retuning, sweep the whole piano on two more days. Only falls up to a string's latest strike count, so **a string that's pulled up with no `RETUNE` loses its slip.**
 
-The whole piano moves within that hour too, so it's allowed a cent for every 3 minutes between two strings' strikes. A difference that's over its tolerance, but that this could explain, neither blames a string nor clears it. That makes no difference in a usual grand's sweep at 10 seconds a string, but it does for a slow rig, or a string that's struck again much later. A difference that's within its tolerance is always cleared, so **the piano's movement can hide a fault in a string that's struck long after the others.**
+The whole piano moves within that hour too, so it's allowed a cent for every 3 minutes between two strings' strikes. A difference that's over its tolerance, but that this could explain, neither blames a string nor clears it. In a usual grand's sweep at 10 seconds a string, that only matters for a run of notes that falls by up to 4.22 cents. It matters more for a slow rig, or a string that's struck again much later. A difference that's within its tolerance is always cleared, so **the piano's movement can hide a fault in a string that's struck long after the others.**
 
 | Line | Meaning |
 |-|-|
-| `slipping` | Between its latest strike and one at least 12 hours earlier, the string fell over 2 cents further than the median of its neighbors. Those are the nearest 12 strings of other notes, within an octave, that were struck at both times. Beside most of them, the difference is both over 2 cents and more than the piano could have moved between its strikes and theirs. |
+| `slipping` | Between its latest strike and one at least 12 hours earlier, the string fell over 2 cents further than the median of either circle of its neighbors. Beside most of that circle, the difference is both over 2 cents and more than the piano could have moved between its strikes and theirs. |
 | `rough` | The interval is further from equal temperament than the table below allows, at the partials that beat, and than the piano could have moved between the strikes. The line names its worst two strings. `beats` and `expected` are per second, and negative if the interval is narrow. |
 | `unmeasured` | The string has no strike that counts, or its latest was unusable. |
-| `unjudged` | The string doesn't yet have two such strikes in common with three neighbors, or it fell too far but the whole piano's movement could explain that. |
+| `unjudged` | The string doesn't yet have two such strikes in common with three neighbors, or it fell too far beside either circle but the whole piano's movement could explain that. |
 | `unchecked` | One of the interval's strings is unmeasured, or their latest strikes are over an hour apart, or the whole piano's movement could explain its error. |
+
+A string's neighbors are the strings of other notes, within an octave, that were struck at both times. The narrow circle is the nearest 12. The wide circle has the lowest-numbered one from each of the nearest 12 notes. Of two equally near notes the lower comes first, and a circle of fewer than three says nothing. A `slipping` line gives the narrow circle's worst span and median if that circle shows a slip, and otherwise the wide one's.
+
+So **a run of up to six loose notes is found, and a longer one may be taken for a section that the weather moved.** So may a shorter one, if fewer than six other notes within an octave were struck with it.
 
 | Interval | Partials | Lower note | Tolerance in cents |
 |-|-|-|-|
@@ -88,7 +92,8 @@ The spec's three rules are proved from the stored strikes and retunings to the r
 3. **A piano can't pass while a string on its list is unmeasured.** It's listed as `unmeasured` exactly when it has no strike since its retuning, or its newest is unusable. Which strikes are usable is only tested.
 
 These are proved too:
-- **A string that slips alone is found.** A string is listed as `slipping` or `unjudged` exactly when the table above says so, and `neighbors_fell` is the median of its neighbors' falls, by their nearest strikes. So one that falls too far beside all of its neighbors is listed, if three were struck with it both times. But three adjacent notes that fall together can vouch for each other, and then only their intervals can fail the piano. That the line shows its worst span is only tested.
+- **A string that slips alone is found.** A string is listed as `slipping` or `unjudged` exactly when the table above says so, and `neighbors_fell` is the median of that circle's falls, by their nearest strikes. So one that falls too far beside all of its neighbors is listed, if three were struck with it both times. That the line shows its worst span is only tested.
+- **Up to six adjacent notes can't vouch for each other.** A string isn't cleared if it fell over 2 cents further than all of its neighbors outside such a run, and six of those notes were struck with it both times. It's `slipping` if the piano's movement can't explain any of those differences.
 - **No interval is missed.** Every pair of strings that the table of intervals covers is judged. An interval is `rough` exactly when one of its pairs is, and smooth only if all of them are within its tolerance. The table itself, the arithmetic of a beat, and that no interval is needlessly `unchecked` are only tested.
 - **The verdict follows from the lists.** A piano passes exactly when every string holds and every interval is smooth, and fails exactly when something is slipping or rough.
 - **The reply is that report,** for the piano that was asked about. It begins with the verdict, names every string that's slipping, unmeasured or unjudged, and calls no other slipping. The numbers in its lines, and the lines about intervals, are only tested.

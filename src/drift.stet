@@ -6,6 +6,7 @@
 // quite the same, so a string isn't blamed for what the whole piano could have done in between.
 part drift_terms, proofs/drift
 
+import ./keyboard { Note }
 import ./overtones { Cents }
 import ./tracks { Reading, Track }
 
@@ -20,8 +21,12 @@ pub data Span { from: Moment, to: Moment, fall: Cents, neighbors_fall: Cents }
 
 pub type Drift = unjudged | holding(Span) | slipping(Span)
 
+// A string is judged beside its nearest strings, and again beside one string of each of its nearest
+// notes. The narrow circle is only four notes in the treble, so two loose ones can fill half of it.
+type Circle = narrow | wide
+
 // A neighbor's fall, and the time between its strikes and the string's, at both ends together.
-data Witness { fall: Cents, time_apart: Duration } where 0s <= time_apart <= 2h
+data Witness { note: Note, fall: Cents, time_apart: Duration } where 0s <= time_apart <= 2h
 
 data Comparison { span: Span, has_slipped: Bool }
 
@@ -45,10 +50,13 @@ pub fn judge(track: Track, piano: [Track]) -> Drift {
       }
   }
 
-  // What its neighbors fell is the median of their falls between those two times.
+  // What its neighbors fell is the median of their falls between those two times. They're the
+  // narrow circle, unless only the wide one shows a slip.
   spec nearest = nearest_first(track, piano)
   claim if result is :holding(span) | :slipping(span) {
-    is_median(span.neighbors_fall, witnesses_among(nearest, span.from, span.to))
+    is_wide = result is :slipping(_) and not shows(track, nearest, :narrow, :slipped)
+    circle: Circle = if is_wide { :wide } else { :narrow }
+    is_median(span.neighbors_fall, witnesses_among(nearest, circle, span.from, span.to))
   }
 
   claim if result is :holding(span) | :slipping(span) {
@@ -80,49 +88,73 @@ pub fn judge(track: Track, piano: [Track]) -> Drift {
     }
   }
 
-  // It's slipping if any span shows that, and holds if one shows that and none leaves a doubt.
-  claim (result is :slipping(_))
-    == (track.latest is some(end)
-      and any start in track.readings { finding(start, end, nearest) is some(:slipped) })
+  // It's slipping if either circle shows that. It holds if the narrow one shows that, and neither
+  // leaves a doubt.
+  claim (result is :slipping(_)) == any circle: Circle { shows(track, nearest, circle, :slipped) }
   claim (result is :holding(_))
-    == (track.latest is some(end)
-      and (any start in track.readings { finding(start, end, nearest) is some(:held) })
-      and every start in track.readings { finding(start, end, nearest) is none | some(:held) })
+    == (shows(track, nearest, :narrow, :held) and every circle: Circle {
+      not shows(track, nearest, circle, :slipped) and not shows(track, nearest, circle, :doubtful)
+    })
 
   latest = track.latest else return :unjudged
   neighbors = nearest_first(track, piano)
   prove every start in track.readings {
     if fell_alone(track, start, latest, piano) {
-      finding(start, latest, neighbors) is some(:slipped)
+      finding(start, latest, neighbors, :narrow) is some(:slipped)
     }
   } by {
     falling_alone_is_a_slip(track, start, latest, piano, neighbors)
   }
 
-  comparisons = track.readings.filter_map(start => compare(start, latest, neighbors))
-  worst =
-    comparisons.max_by(found => (found.has_slipped, found.span.excess())) else return :unjudged
-  if worst.has_slipped { return :slipping(worst.span) }
+  prove every lowest: Int {
+    every start in track.readings {
+      if fell_in_a_run(track, lowest, start, latest, piano) {
+        finding(start, latest, neighbors, :wide) is some(:slipped | :doubtful)
+          and if slipped_in_a_run(track, lowest, start, latest, piano) {
+            finding(start, latest, neighbors, :wide) is some(:slipped)
+          }
+      }
+    }
+  } by {
+    a_run_is_outvoted(track, lowest, start, latest, piano, neighbors)
+  }
+
+  narrow = worst_comparison(track.readings, latest, neighbors, :narrow)
+  if narrow is some(worst) and worst.has_slipped { return :slipping(worst.span) }
+  wide = worst_comparison(track.readings, latest, neighbors, :wide)
+  if wide is some(worst) and worst.has_slipped { return :slipping(worst.span) }
 
   // A fall that the whole piano might explain doesn't clear the string either.
-  if worst.span.excess() > tolerance { :unjudged } else { :holding(worst.span) }
+  if wide is some(worst) and worst.span.excess() > tolerance { return :unjudged }
+  if narrow is some(worst) and worst.span.excess() <= tolerance { return :holding(worst.span) }
+  :unjudged
+}
+
+fn worst_comparison(
+  starts: [Reading],
+  end: Reading,
+  neighbors: [Track],
+  circle: Circle,
+) -> Comparison? {
+  comparisons = starts.filter_map(start => compare(start, end, neighbors, circle))
+  comparisons.max_by(found => (found.has_slipped, found.span.excess()))
 }
 
 // The note's own strings are left out, so that a unison that slips as one can't vouch for itself.
 fn nearest_first(track: Track, piano: [Track]) -> List<Track> {
   claim every neighbor in result { piano.has(neighbor) and is_neighbor(track, neighbor) }
   claim is_permutation(result, piano.filter(other => is_neighbor(track, other)))
-  claim every i in 1..result.size { distance(track, result[i - 1]) <= distance(track, result[i]) }
+  claim every i in 1..result.size { is_in_order(track, result[i - 1], result[i]) }
 
   piano
     .filter(other => 1 <= semitones_apart(track, other) <= neighborhood_semitones)
-    .sorted_by(other => semitones_apart(track, other))
+    .sorted_by(other => (semitones_apart(track, other), other.string))
 }
 
 fn semitones_apart(one: Track, other: Track) -> Int { (one.string.note - other.string.note).abs() }
 
 // Returns none if the readings are too close, or too few neighbors were struck with both.
-fn compare(start: Reading, end: Reading, neighbors: [Track]) -> Comparison? {
+fn compare(start: Reading, end: Reading, neighbors: [Track], circle: Circle) -> Comparison? {
   claim if result?.span is some(span) {
     span.from == start.at
       and span.to == end.at
@@ -131,14 +163,14 @@ fn compare(start: Reading, end: Reading, neighbors: [Track]) -> Comparison? {
   }
 
   claim if result?.span is some(span) {
-    is_median(span.neighbors_fall, witnesses_among(neighbors, start.at, end.at))
+    is_median(span.neighbors_fall, witnesses_among(neighbors, circle, start.at, end.at))
   }
 
   claim if result?.span is some(span) {
     any other in neighbors { fell_by(other, span.neighbors_fall, start.at, end.at) }
   }
 
-  spec shown = finding(start, end, neighbors)
+  spec shown = finding(start, end, neighbors, circle)
   claim (result is none) == (shown is none)
   claim if result is some(found) { found.has_slipped == (shown is some(:slipped)) }
   claim if result is some(found) { (found.span.excess() <= 2) == (shown is some(:held)) }
@@ -147,7 +179,7 @@ fn compare(start: Reading, end: Reading, neighbors: [Track]) -> Comparison? {
   claim if all_moved_alike and result is some(found) { not found.has_slipped }
 
   if end.at - start.at < min_span { return none }
-  witnesses = nearest_witnesses(neighbors, start.at, end.at)
+  witnesses = nearest_witnesses(neighbors, circle, start.at, end.at)
   if witnesses.size < min_neighbors { return none }
 
   median = median_fall(witnesses)
@@ -195,15 +227,30 @@ fn Witness.shows_slip(self, fall: Cents) -> Bool {
   fall - @fall > tolerance and not tracks.could_drift(fall - @fall, @time_apart)
 }
 
-fn nearest_witnesses(neighbors: [Track], from: Moment, to: Moment) -> List<Witness> {
-  claim result == witnesses_among(neighbors, from, to)
+fn nearest_witnesses(
+  neighbors: [Track],
+  circle: Circle,
+  from: Moment,
+  to: Moment,
+) -> List<Witness> {
+  claim result == witnesses_among(neighbors, circle, from, to)
   claim every witness in result {
     any neighbor in neighbors { witness_of(neighbor, from, to) == witness }
   }
 
   var witnesses = List<Witness>()
-  for neighbor in neighbors {
-    if witnesses.size == max_neighbors { break }
+  for done, neighbor in neighbors {
+    invariant witnesses == candidates(neighbors[..done], circle, from, to) and witnesses.size <= 12
+
+    if witnesses.size == max_neighbors {
+      proof candidates_only_grow(neighbors, done, circle, from, to)
+      break
+    }
+
+    if circle is :wide and witnesses.any(witness => witness.note == neighbor.string.note) {
+      continue
+    }
+
     if witness_of(neighbor, from, to) is some(witness) { witnesses.push(witness) }
   }
 
@@ -216,6 +263,7 @@ fn witness_of(neighbor: Track, from: Moment, to: Moment) -> Witness? {
   claim if result is some(witness) {
     neighbor.reading_near(from) is some(first)
       and neighbor.reading_near(to) is some(last)
+      and witness.note == neighbor.string.note
       and witness.fall == first.tone.pitch - last.tone.pitch
       and witness.time_apart == (from - first.at).abs() + (to - last.at).abs()
   }
@@ -223,6 +271,7 @@ fn witness_of(neighbor: Track, from: Moment, to: Moment) -> Witness? {
   start = try neighbor.reading_near(from)
   end = try neighbor.reading_near(to)
   Witness {
+    note: neighbor.string.note,
     fall: start.tone.pitch - end.tone.pitch,
     time_apart: (start.at - from).abs() + (end.at - to).abs(),
   }

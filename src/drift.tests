@@ -148,3 +148,54 @@ test "a fall that's in doubt doesn't hide a smaller one that isn't" {
   expect judge(track, steady("D4:3"))
     == :slipping(Span { from: morning(1), to: morning(2), fall: 3, neighbors_fall: 0 })
 }
+
+// Each section's strings fall that far overnight.
+fn overnight(sections: [(Str, F64)]) -> List<Track> {
+  sections.flat_map(((section, fall)) => {
+    workshop.strings(section).map(string => workshop.track(string, daily([0.0, -fall])))
+  })
+}
+
+fn slipped_overnight(fall: Cents, neighbors_fall: Cents) -> Drift {
+  :slipping(Span { from: morning(0), to: morning(1), fall, neighbors_fall })
+}
+
+test "a slip is shown beside the narrow circle, unless only the wide one finds it" {
+  fall = each(1.0, 9.0)
+  piano = overnight([("A#3-B3:3 C#4-D4:3", fall), ("F#3-A3:3 D#4-F#4:3", 0.5)])
+  expect judge(workshop.track(c4, daily([0.0, -9.0])), piano)
+    == slipped_overnight(9, if fall == 1.0 { 1 } else { 0.5 })
+}
+
+test "the wide circle takes three notes" {
+  loose = workshop.track(c4, daily([0.0, -9.0]))
+  expect judge(loose, overnight([("C#4:4", 9.0), ("B4-C5:1", 0.0)])) == slipped_overnight(9, 0)
+  expect judge(loose, overnight([("C#4:4", 9.0), ("C5-C#5:1", 0.0)])) is :holding(_)
+  expect judge(workshop.track(c4, daily([0.0, 0.0])), overnight([("C#4:3", 0.0)])) is :holding(_)
+}
+
+test "the wide circle has each note's lowest-numbered string that was struck both times" {
+  var piano = overnight([("C#4:4", 9.0), ("E4:1", 0.0)])
+  is_first_missed = each(false, true)
+  for position, cents in [-9.0, -1.0, -9.0] {
+    strikes = daily([0.0, cents])[Int(position == 0 and is_first_missed)..]
+    piano.push(workshop.track(StringId { note: 62, position: position + 1 }, strikes))
+  }
+
+  drift = judge(workshop.track(c4, daily([0.0, -9.0])), piano.reversed())
+  expect if is_first_missed { drift == slipped_overnight(9, 1) } else { drift is :holding(_) }
+}
+
+test "of two equally near notes, the lower has the last place in the wide circle" {
+  // Six of the eleven nearer notes hold, so F3 or G4 decides.
+  (f3, g4) = each((0.0, 9.0), (9.0, 0.0))
+  piano = overnight([("G4:3", g4), ("C#4-F4:3", 9.0), ("F#3-B3:3", 0.0), ("F3:3", f3)])
+  expect (judge(workshop.track(c4, daily([0.0, -9.0])), piano) is :slipping(_)) == (f3 == 0.0)
+}
+
+test "the edge of a section that falls as one is blamed if a note beside it was missed" {
+  section = each("C#4-C5:3", "D4-C5:3")
+  piano = overnight([("C3-B3:2", 0.0), (section, 3.0)])
+  expect (judge(workshop.track(c4, daily([0.0, -3.0])), piano) is :slipping(_))
+    == (section == "D4-C5:3")
+}

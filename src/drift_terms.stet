@@ -123,10 +123,34 @@ pub spec fn is_neighbor(track: Track, other: Track) -> Bool { 1 <= distance(trac
 
 spec fn distance(one: Track, other: Track) -> Int { (one.string.note - other.string.note).abs() }
 
-// The first 12 that were struck at both times.
-spec fn witnesses_among(neighbors: [Track], from: Moment, to: Moment) -> [Witness] {
-  all = neighbors.filter_map(neighbor => witness_of(neighbor, from, to))
+// The nearer comes first, then the lower note, and then the lower-numbered string.
+spec fn is_in_order(track: Track, one: Track, next: Track) -> Bool {
+  (distance(track, one), one.string.note, one.string.position)
+    <= (distance(track, next), next.string.note, next.string.position)
+}
+
+// A circle has the first 12 of its candidates.
+spec fn witnesses_among(neighbors: [Track], circle: Circle, from: Moment, to: Moment) -> [Witness] {
+  all = candidates(neighbors, circle, from, to)
   all[..min(all.size, 12)]
+}
+
+// Those that were struck at both times. The wide circle only has the first of each note.
+spec fn candidates(neighbors: [Track], circle: Circle, from: Moment, to: Moment) -> [Witness] {
+  struck = neighbors.filter_map(neighbor => witness_of(neighbor, from, to))
+  if circle is :wide { first_of_each_note(struck) } else { struck }
+}
+
+spec fn first_of_each_note(witnesses: [Witness]) -> [Witness] {
+  claim result.all_distinct(witness => witness.note)
+  claim every kept in result { witnesses.has(kept) }
+  claim every witness in witnesses {
+    any kept in result { kept.note == witness.note }
+  }
+
+  last = witnesses.last() else return []
+  earlier = first_of_each_note(witnesses[..witnesses.size - 1])
+  if earlier.any(witness => witness.note == last.note) { earlier } else { earlier + [last] }
 }
 
 // Of an even number of falls, it's the upper of the middle two.
@@ -138,8 +162,14 @@ spec fn is_median(fall: Cents, witnesses: [Witness]) -> Bool {
 // What two of a string's readings show, or none if they can't be compared with its neighbors'.
 spec type Finding = held | doubtful | slipped
 
-spec fn finding(start: Reading, end: Reading, neighbors: [Track]) -> Finding? {
-  witnesses = witnesses_among(neighbors, start.at, end.at)
+// A span that ends at the string's latest strike shows that.
+spec fn shows(track: Track, neighbors: [Track], circle: Circle, found: Finding) -> Bool {
+  track.latest is some(end)
+    and any start in track.readings { finding(start, end, neighbors, circle) == found }
+}
+
+spec fn finding(start: Reading, end: Reading, neighbors: [Track], circle: Circle) -> Finding? {
+  witnesses = witnesses_among(neighbors, circle, start.at, end.at)
   if end.at - start.at < 12h or witnesses.size < 3 { return none }
   fall = start.tone.pitch - end.tone.pitch
   if witnesses.count(witness => is_slip(fall - witness.fall, witness.time_apart))

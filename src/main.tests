@@ -173,6 +173,74 @@ test "a loose string fails a sinking piano, which passes once it's retuned and s
   })
 }
 
+fn strike_request(string: Str, at: Moment, note: Int, cents_off: F64 = 0.0) -> Text {
+  peaks = workshop.peaks(note, workshop.tuned_cents(note) + cents_off)
+  "STRIKE p1 {string} {at} {peaks.map(hz => hz.to_fixed(6)).join(" ")}"
+}
+
+// Lists p1 as a well-tuned grand, and sweeps it from the bottom on that many mornings.
+fn sweep_grand(days: Size, fall: fn(StringId, Int) -> F64, pace: Duration = 10s) {
+  sign_in(["rig", "inspector"])
+  expect send("rig", "PIANO p1 {workshop.grand}") == "OK strings=230"
+  for day in 0..days {
+    for index, string in workshop.strings(workshop.grand) {
+      at = morning(day) + pace * index
+      request = strike_request("{string}", at, string.note, -fall(string, day))
+      expect send("rig", request).starts_with("OK usable")
+    }
+  }
+}
+
+// Returns the report on a grand in which those sections fall overnight.
+fn report_after_fall(sections: Str, cents: F64, pace: Duration = 10s) -> Text {
+  loose = workshop.strings(sections)
+  sweep_grand(2, (string, day) => if loose.has(string) { cents * F64(day) } else { 0.0 }, pace)
+  send("inspector", "REPORT p1")
+}
+
+// The strings that a report lists under that word.
+fn listed_as(word: Str, report: Str) -> List<StringId> {
+  report.lines().filter_map(line => {
+    keyboard.read_string((try line.strip_prefix("{word} ")).cut(' ').0)
+  })
+}
+
+test "three loose notes fail a grand" {
+  with_server(() => {
+    expect report_after_fall("C6-D6:3", 4.0).lines()[1..3] == [
+      "verdict failed slipping=9 rough=0 unmeasured=0 unjudged=0 unchecked=0",
+      "slipping C6.1 fell=4.00 neighbors_fell=0.00 days=1.0",
+    ]
+  })
+}
+
+test "a slow rig leaves three loose notes unjudged" {
+  with_server(() => {
+    report = report_after_fall("C6-D6:3", 4.0, pace: 60s)
+    expect report.lines()[1].starts_with("verdict incomplete ")
+    expect listed_as("unjudged", report) == workshop.strings("C6-D6:3")
+  })
+}
+
+test "a run of six notes is found, even at the end of the keyboard" {
+  run = each("C6-F6:3", "G7-C8:3")
+  with_server(() => {
+    expect listed_as("slipping", report_after_fall(run, 5.0)) == workshop.strings(run)
+  })
+}
+
+test "a grand passes if a run falls just two cents, or is seven notes or more" {
+  (run, cents) = each(("C6-D6:3", 2.0), ("C6-F#6:3", 5.0), ("B2-C8:3", 3.0))
+  with_server(() => { expect report_after_fall(run, cents) == clean_report })
+}
+
+test "no string is blamed or doubted when the bass falls as one" {
+  with_server(() => {
+    report = report_after_fall("A0-E1:1 F1-A#2:2", 3.0)
+    expect report.contains(" slipping=0 ") and report.contains(" unmeasured=0 unjudged=0 ")
+  })
+}
+
 test "a report counts and lists every kind of finding at once" {
   with_server(() => {
     sign_in(["rig", "inspector", "tuner"])
