@@ -241,6 +241,36 @@ test "no string is blamed or doubted when the bass falls as one" {
   })
 }
 
+test "a sound grand passes once a strike of the wrong key is withdrawn" {
+  with_server(() => {
+    sweep_grand(3, (_, _) => 0.0)
+    at = morning(0) + 10s * 83 - 5s  // The sweep reaches C4.1 after 83 strings.
+    wrong = strike_request("C4.1", at, note: 61)
+    first_reply = send("rig", wrong)
+    expect send("inspector", "REPORT p1") == """
+      OK lines=2
+      verdict failed slipping=1 rough=0 unmeasured=0 unjudged=0 unchecked=0
+      slipping C4.1 fell=100.11 neighbors_fell=0.00 days=2.0
+      """
+
+    expect send("inspector", "WITHDRAW p1 C4.1 {at}") == "OK"
+    expect send("inspector", "REPORT p1") == clean_report
+    history = send("inspector", "HISTORY p1 C4.1")
+    expect history.lines()[1..].map(line => line.ends_with(" withdrawn"))
+      == [true, false, false, false]
+
+    // Nothing brings it back.
+    expect send("inspector", "WITHDRAW p1 C4.1 {at}") == "OK"
+    expect send("rig", wrong) == first_reply
+    expect send("rig", strike_request("C4.1", at, note: 60)) == "ERR conflict"
+    power_loss()
+    start([])
+    sign_in(["after"])
+    expect send("after", "REPORT p1") == clean_report
+    expect send("after", "HISTORY p1 C4.1") == history
+  })
+}
+
 test "a report counts and lists every kind of finding at once" {
   with_server(() => {
     sign_in(["rig", "inspector", "tuner"])
