@@ -1,5 +1,6 @@
 // These tests run the real main on a simulated network, disk and clock. The clock starts at
 // 2027-03-01T09:00:00Z.
+import random
 import tasks
 import server/scenarios { checkpoint, power_loss, send_sigterm, start, write_bytes }
 import ./keyboard { StringId }
@@ -268,6 +269,83 @@ test "a sound grand passes once a strike of the wrong key is withdrawn" {
     sign_in(["after"])
     expect send("after", "REPORT p1") == clean_report
     expect send("after", "HISTORY p1 C4.1") == history
+  })
+}
+
+// What the server should know of a strike.
+data Sent { string: StringId, at: Moment, request: Text, reply: Text, is_withdrawn: Bool = false }
+
+// Picks one of a few strings and times, so that requests often meet.
+fn any_strike(edit rng: random.Rng) -> (StringId, Moment) {
+  (workshop.strings(small_list)[rng.below(6)], morning(rng.below(3)) + 1m * rng.below(2))
+}
+
+// Sends a strike that may be flat, of the wrong key or unusable, or else repeats an earlier one.
+fn strike_at_random(edit sent: List<Sent>, edit rng: random.Rng) {
+  (string, at) = any_strike(edit rng)
+  if sent.first_where(strike => strike.string == string and strike.at == at) is some(earlier) {
+    expect send("rig", earlier.request) == earlier.reply
+    return
+  }
+
+  note = string.note + [0, 0, 0, 0, 1, 5][rng.below(6)]
+  request = strike_request("{string}", at, note, -3.0 * F64(rng.below(3)))
+  sent.push(Sent { string, at, request, reply: send("rig", request) })
+}
+
+fn withdraw_at_random(edit sent: List<Sent>, edit rng: random.Rng) {
+  (string, at) = any_strike(edit rng)
+  beats = send("inspector", "BEATS p1")
+  unmeasured = listed_as("unmeasured", send("inspector", "REPORT p1"))
+  reply = send("inspector", "WITHDRAW p1 {string} {at}")
+  has_later = sent.any(strike => strike.string == string and strike.at > at)
+  match sent.find_where(strike => strike.string == string and strike.at == at) {
+    none => expect reply == "ERR unknown_strike"
+    some(_) if not has_later => expect reply == "ERR newest_strike"
+    some(index) => {
+      expect reply == "OK"
+      sent[index].is_withdrawn = true
+    }
+  }
+
+  expect send("inspector", "BEATS p1") == beats
+  expect listed_as("unmeasured", send("inspector", "REPORT p1")) == unmeasured
+}
+
+test "a piano is judged as if its withdrawn strikes were never sent, but keeps them" (seed: u64) {
+  with_server(() => {
+    var rng = random.new(seed), sent = List<Sent>()
+    sign_in(["rig", "inspector"])
+    retuned_at = morning(rng.between(-1, 2))
+    for serial in ["p1", "twin"] {
+      expect send("rig", "PIANO {serial} {small_list}") == "OK strings=6"
+      expect send("rig", "RETUNE {serial} {retuned_at} G4.1") == "OK"
+    }
+
+    for _ in 0..60 {
+      if rng.chance(0.75) {
+        strike_at_random(edit sent, edit rng)
+      } else {
+        withdraw_at_random(edit sent, edit rng)
+      }
+    }
+
+    for strike in sent.filter(strike => not strike.is_withdrawn) {
+      expect send("rig", strike.request.replace(" p1 ", " twin ")) == strike.reply
+    }
+
+    expect send("inspector", "REPORT p1") == send("inspector", "REPORT twin")
+    expect send("inspector", "BEATS p1") == send("inspector", "BEATS twin")
+    for string in workshop.strings(small_list) {
+      strikes = sent.filter(strike => strike.string == string).sorted_by(strike => strike.at)
+      history = send("inspector", "HISTORY p1 {string}")
+      expect history.lines().size == 1 + strikes.size
+      for index, strike in strikes {
+        line = history.lines()[1 + index]
+        expect line.starts_with("{strike.at} {strike.reply.trim_prefix("OK ")} peaks=")
+        expect line.ends_with(" withdrawn") == strike.is_withdrawn
+      }
+    }
   })
 }
 
