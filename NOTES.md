@@ -1,8 +1,7 @@
 # Notes
 
 ## Open questions
-SPEC.md is a short brief, so these were decided without the owner.
-- **Should a wrong entry be correctable?** Nothing can be withdrawn, so nobody can pass a piano by dropping a string. A mistyped list needs a new serial, and a retuning is the only way to set aside a wrong strike. So if the rig once hits the key above, that string is later listed as slipping by 100 cents, even if it was struck again at once.
+None.
 
 ## Rules that always hold
 1. A whole piano drifting together is never blamed on individual strings.
@@ -13,9 +12,11 @@ SPEC.md is a short brief, so these were decided without the owner.
 6. Beats come from the strings' own overtones, so a well-stretched piano isn't called rough.
 7. Nothing that the server has confirmed is lost, and sending it again doesn't count it twice.
 8. Up to six adjacent notes that fall together can't vouch for each other, if six other notes within an octave were struck with them.
+9. A withdrawn strike counts for nothing, for its own string or as a neighbor's, but is never lost from the record.
+10. Withdrawing never changes which strings are unmeasured, or any interval.
 
 ## Other rules
-- Every token may use every command.
+- Every token may use every command, so a rig can withdraw a strike too.
 - Strikes and retunings take effect by their times, in whatever order they arrive. A strike at the very time of a retuning counts as before it.
 - A time more than 5 minutes ahead of the server's clock is refused.
 - A second list for a serial, or a second strike of a string at the same time, is refused unless it's the same as the first.
@@ -25,8 +26,8 @@ SPEC.md is a short brief, so these were decided without the owner.
 - A rig that takes over an hour between related strings leaves the piano incomplete. Within that hour, the piano's movement can tip an interval that's near its tolerance either way.
 - A late second strike may clear a string or an interval. A string that has slipped 5 cents, on a piano that's rising 4 cents an hour, passes if it's struck again 58 minutes later.
 - A slip only shows beside neighbors that haven't been retuned since, so retuning them can clear it.
-- A verdict is worked out afresh for each report, so a later strike or retuning can take a pass away.
-- A fall that the whole piano might explain keeps a string unjudged until a later sweep settles it. If it's the earlier of the two strikes that was far from the neighbors', that can take a retuning.
+- A verdict is worked out afresh for each report, so a later strike, withdrawal or retuning can take a pass away.
+- A fall that the whole piano might explain keeps a string unjudged until a later sweep settles it. If it's the earlier of the two strikes that was far from the neighbors', that can take a withdrawal or a retuning.
 - A string that rises against its neighbors isn't slipping, though its intervals may be rough.
 - The edge of a section that moves as one can be listed as slipping, if a note just inside it wasn't struck at both times.
 - A piano can't pass if one of its strings has fewer than three strings of other notes within an octave.
@@ -37,6 +38,6 @@ SPEC.md is a short brief, so these were decided without the owner.
 - A series that's made of the sums of another's partials is that string's phantoms, and the other is measured. That takes two phantoms that are too far from its partials to pass for them.
 - A strike is unusable if it has enough partials of two strings that are over a cent apart, unless one stands out. Of two keys, that's one that has more partials and is nearer the note. Of two strings of one key, it's one that has twice as many.
 - A strike keeps the fit that it got on arrival, even if a later version of the server would fit it differently.
-- The rig is trusted to name the string that it struck. The next key's sound, if it's heard alone, is taken for a string that's a semitone out.
-- A serial is 1 to 64 letters, digits, dots, hyphens or underscores. A line has at most 4,096 bytes, a strike at most 64 peaks from 1 to 100,000 Hz, and a string at most 400 strikes.
+- The rig is trusted to name the string that it struck, and whoever withdraws a strike is trusted that it was wrong. The next key's sound, if it's heard alone, is taken for a string that's a semitone out.
+- A serial is 1 to 64 letters, digits, dots, hyphens or underscores. A line has at most 4,096 bytes, a strike at most 64 peaks from 1 to 100,000 Hz, and a string at most 400 strikes, counting withdrawn ones.
 - A connection is closed after 30 idle minutes, or if a line takes over 30 seconds to arrive.

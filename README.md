@@ -45,17 +45,18 @@ A request is one line of words, and its reply begins with `OK` or `ERR`. A listi
 | `AUTH token` | Signs in. It has to be the first line. |
 | `PIANO serial section…` | Lists a piano's strings. Each section is a run of notes and how many strings each has, so a usual grand is `A0-E1:1 F1-A#2:2 B2-C8:3`. |
 | `STRIKE serial string time hz…` | Records one string's peaks, in any order. The reply is `OK usable` and the fit, or `OK unusable` if the string should be struck again. |
+| `WITHDRAW serial string time` | Sets a wrong strike aside for good, so that `REPORT` and `BEATS` answer as if it had never been sent. A string's newest strike by time, usable or not, gets `ERR newest_strike`, so strike it again first. |
 | `RETUNE serial time string…` | Records when the tuner finished with those strings, or with `ALL`. |
 | `REPORT serial` | Lists the verdict, and then everything that keeps the piano from passing. |
 | `BEATS serial` | Lists every interval, including the smooth ones. |
-| `HISTORY serial string` | Lists a string's strikes, with their peaks and fits. |
+| `HISTORY serial string` | Lists a string's strikes, with their peaks and fits. A withdrawn one's line ends in ` withdrawn`. |
 
 Notes run from `C0` to `B8`, with sharps and no flats. `F#3.2` is the second string of F#3, and a note has up to four. Times are in RFC 3339. A cent is a hundredth of a semitone.
 
-A write is on disk before its `OK`, and any request can safely be sent twice. So after `ERR try_again` or a lost reply, send it again. The server closes the connection after `ERR not_signed_in`, `ERR unknown_command` and `ERR line_too_long`. src/rejection.stet lists the other errors, and NOTES.md has the limits.
+A write is on disk before its `OK`, and any request can safely be sent twice. So after `ERR try_again` or a lost reply, send it again. A withdrawn strike that's sent again gets its first reply, and stays withdrawn. The server closes the connection after `ERR not_signed_in`, `ERR unknown_command` and `ERR line_too_long`. src/rejection.stet lists the other errors, and NOTES.md has the limits.
 
 ## Reading a report
-A piano has `failed` if anything is slipping or rough. Otherwise it's `incomplete` if any other line follows the verdict, and has `passed` if none does. Only a string's strikes since its latest retuning count. **Strings are compared only by strikes within an hour of each other,** so after a retuning, sweep the whole piano on two more days. Only falls up to a string's latest strike count, so **a string that's pulled up with no `RETUNE` loses its slip.**
+A piano has `failed` if anything is slipping or rough. Otherwise it's `incomplete` if any other line follows the verdict, and has `passed` if none does. Only a string's strikes since its latest retuning count, and not those that were withdrawn. **Strings are compared only by strikes within an hour of each other,** so after a retuning, sweep the whole piano on two more days. Only falls up to a string's latest strike count, so **a string that's pulled up with no `RETUNE` loses its slip.**
 
 The whole piano moves within that hour too, so it's allowed a cent for every 3 minutes between two strings' strikes. A difference that's over its tolerance, but that this could explain, neither blames a string nor clears it. In a usual grand's sweep at 10 seconds a string, that only matters for a run of notes that falls by up to 4.22 cents. It matters more for a slow rig, or a string that's struck again much later. A difference that's within its tolerance is always cleared, so **the piano's movement can hide a fault in a string that's struck long after the others.**
 
@@ -95,10 +96,11 @@ These are proved too:
 - **A string that slips alone is found.** A string is listed as `slipping` or `unjudged` exactly when the table above says so, and `neighbors_fell` is the median of that circle's falls, by their nearest strikes. So one that falls too far beside all of its neighbors is listed, if three were struck with it both times. That the line shows its worst span is only tested.
 - **Up to six adjacent notes can't vouch for each other.** A string isn't cleared if it fell over 2 cents further than all of its neighbors outside such a run, and six of those notes were struck with it both times. It's `slipping` if the piano's movement can't explain any of those differences.
 - **No interval is missed.** Every pair of strings that the table of intervals covers is judged. An interval is `rough` exactly when one of its pairs is, and smooth only if all of them are within its tolerance. The table itself, the arithmetic of a beat, and that no interval is needlessly `unchecked` are only tested.
+- **A withdrawn strike counts for nothing.** A report's readings, of a string or of its neighbors, are exactly the usable strikes since their retunings that aren't withdrawn. Withdrawing leaves every string's newest strike and its reading as they were, and so which strings are unmeasured. That it changes no interval is only tested.
 - **The verdict follows from the lists.** A piano passes exactly when every string holds and every interval is smooth, and fails exactly when something is slipping or rough.
 - **The reply is that report,** for the piano that was asked about. It begins with the verdict, names every string that's slipping, unmeasured or unjudged, and calls no other slipping. The numbers in its lines, and the lines about intervals, are only tested.
-- **Writes store what was asked for.** A list, a strike or a retuning only succeeds once it's been made and the store has confirmed it, and a repeat changes nothing. The stored data refuses one exactly when it names an unknown piano or string, conflicts with an earlier one, is dated in the future or is a string's 401st strike. That a write which is refused or fails gets `ERR`, and that nothing else that's well formed is refused, are only tested.
-- **No request can change a list, change or remove a strike, or move a retuning back.** Every write is checked for those as well.
+- **Writes store what was asked for.** A list, a strike, a withdrawal or a retuning only succeeds once it's been made and the store has confirmed it, and a repeat changes nothing. The stored data refuses one exactly when it names an unknown piano, string or strike, conflicts with an earlier one, is dated in the future, is a string's 401st strike or withdraws its newest. That a write which is refused or fails gets `ERR`, and that nothing else that's well formed is refused, are only tested.
+- **No request can change a list, remove a strike or move a retuning back.** A strike only changes by being withdrawn, which can't be undone, and a string's newest never is. Every write is checked for those as well.
 - **A connection can't reach the store until its token is accepted.**
 
 The proofs begin after a line is parsed, and end before the reply's lines are joined and sent. They take each strike's fitted pitch and stiffness, Stet's store and its check of tokens on trust, and say nothing of a request that panics.

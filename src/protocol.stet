@@ -9,6 +9,7 @@ const max_peaks = 64
 pub type Request =
   | piano(serial: Serial, strings: List<StringId>)
   | strike(serial: Serial, string: StringId, at: Moment, peaks: List<Hertz>)
+  | withdraw(serial: Serial, string: StringId, at: Moment)
   | retune(serial: Serial, at: Moment, scope: Scope)
   | report(serial: Serial)
   | beats(serial: Serial)
@@ -27,13 +28,15 @@ pub fn parse(line: [u8]) -> Request {
     ["PIANO", serial, _, ..] => :piano(parse_serial(serial), parse_sections(words[2..]))
     ["STRIKE", serial, string, at, ..] =>
       :strike(parse_serial(serial), parse_string(string), parse_time(at), parse_peaks(words[4..]))
+    ["WITHDRAW", serial, string, at] =>
+      :withdraw(parse_serial(serial), parse_string(string), parse_time(at))
     ["RETUNE", serial, at, "ALL"] => :retune(parse_serial(serial), parse_time(at), :whole_piano)
     ["RETUNE", serial, at, _, ..] =>
       :retune(parse_serial(serial), parse_time(at), :strings(words[3..].map(parse_string)))
     ["REPORT", serial] => :report(parse_serial(serial))
     ["BEATS", serial] => :beats(parse_serial(serial))
     ["HISTORY", serial, string] => :history(parse_serial(serial), parse_string(string))
-    ["PIANO" | "STRIKE" | "RETUNE" | "REPORT" | "BEATS" | "HISTORY", ..] =>
+    ["PIANO" | "STRIKE" | "WITHDRAW" | "RETUNE" | "REPORT" | "BEATS" | "HISTORY", ..] =>
       fail Rejection.bad_arguments
     else => fail Rejection.unknown_command
   }

@@ -11,6 +11,8 @@ pub type Rejection =
   | repeated_string  // Two sections of a list overlap.
   | unknown_piano
   | unlisted_string
+  | unknown_strike
+  | newest_strike  // It can't be withdrawn until the string has been struck again.
   | future_time
   | too_many_strikes
   | conflict  // Something different is already recorded under that name.

@@ -9,7 +9,8 @@ pub fn strike(note: Note, recorded: Strike) -> Text { "OK {describe_strike(note,
 pub fn history(note: Note, strikes: [(Moment, Strike)]) -> Text {
   listing(strikes.map(((at, recorded)) => {
     peaks = recorded.peaks.map(hz => "{hz}").join(",")
-    "{at} {describe_strike(note, recorded)} peaks={peaks}"
+    mark = if recorded.is_withdrawn { " withdrawn" } else { "" }
+    "{at} {describe_strike(note, recorded)} peaks={peaks}{mark}"
   }))
 }
 

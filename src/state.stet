@@ -11,8 +11,11 @@ const max_clock_skew = 5m
 
 data Piano { strings: List<StringId> }
 
-// The measurement is none if the strike was unusable.
-pub data Strike { peaks: List<Hertz>, measurement: Measurement? }
+pub data Strike {
+  peaks: List<Hertz>,
+  measurement: Measurement?,  // This is none if the strike was unusable.
+  is_withdrawn: Bool = false,
+}
 
 // A string's latest retuning. Nothing before it is used, so the earlier ones aren't needed.
 data Retuning { at: Moment }
@@ -34,10 +37,27 @@ pub State is saved_state.Stored {
     kept_lists_are_fixed = tx.keeps_rule("a piano's list of strings never changes", lists_are_fixed)
     proved require kept_lists_are_fixed
 
-    strikes_are_fixed = after.strikes.all_old_rows(before.strikes, _ => false)
-    kept_strikes_are_fixed =
-      tx.keeps_rule("a strike is never changed or removed", strikes_are_fixed)
-    proved require kept_strikes_are_fixed
+    strikes_are_kept = after.strikes.all_changes(
+      before.strikes,
+      (_, was, now) => if was is some(strike) {
+        now == Strike { ..strike, is_withdrawn: true }
+      } else {
+        true
+      },
+    )
+    kept_strikes_are_kept = tx.keeps_rule(
+      "a strike is never removed, and only changes by being withdrawn",
+      strikes_are_kept,
+    )
+    proved require kept_strikes_are_kept
+
+    newest_stand = after.strikes.all_changes(
+      before.strikes,
+      ((serial, string, at), _, now) => now?.is_withdrawn != true
+        or after.has_strike_after(serial, string, at),
+    )
+    kept_newest_stand = tx.keeps_rule("a string's newest strike is never withdrawn", newest_stand)
+    proved require kept_newest_stand
 
     retunings_advance = after.retunings.all_changes(
       before.retunings,
@@ -107,6 +127,52 @@ pub fn State.add_strike(
   @strikes.insert((serial, string, at), strike)
 }
 
+// Withdrawing a strike again does nothing.
+pub fn State.withdraw(edit self, serial: Serial, string: StringId, at: Moment) {
+  spec key = (serial, string, at)
+  spec earlier = (old @strikes).row(key)
+  claim succeeds
+    == (@is_listed(serial, string)
+      and earlier is not none
+      and not (old self).is_newest_strike(serial, string, at))
+
+  // That strike is marked, and nothing else changes.
+  claim if succeeds and earlier is some(strike) {
+    identical(@strikes.row(key), some(Strike { ..strike, is_withdrawn: true }))
+      and @strikes.differs_only_at(old @strikes, key)
+  }
+
+  claim if fails { identical(@strikes, old @strikes) }
+  claim identical(self, State { ..old self, strikes: @strikes })
+
+  // Each string keeps its newest strike's reading, which is all that an interval or `unmeasured`
+  // goes by.
+  claim every piano: Serial {
+    every other: StringId {
+      every time: Moment {
+        is_newest = (old self).is_newest_strike(piano, other, time)
+        @is_newest_strike(piano, other, time) == is_newest
+          and if is_newest {
+            @reading_at(piano, other, time) == (old self).reading_at(piano, other, time)
+          }
+      }
+    }
+  }
+
+  @check_listed(serial, string)
+  strike = @strikes.get((serial, string, at)) else fail Rejection.unknown_strike
+  if not @has_strike_after(serial, string, at) { fail Rejection.newest_strike }
+  @strikes.put((serial, string, at), Strike { ..strike, is_withdrawn: true })
+}
+
+fn State.has_strike_after(self, serial: Serial, string: StringId, at: Moment) -> Bool {
+  claim result == any later: Moment {
+    later > at and @strikes.row((serial, string, later)) is not none
+  }
+
+  @strikes.all().under((serial, string)).keys().any(key => key.2 > at)
+}
+
 pub fn State.retune(edit self, serial: Serial, scope: Scope, at: Moment, now: Moment) {
   claim succeeds
     == (at <= now + 5m
@@ -164,10 +230,11 @@ pub spec fn State.retuned_at(self, serial: Serial, string: StringId) -> Moment? 
   @retunings.row((serial, string))?.at
 }
 
-// What was heard of a string at that time, if it's usable and the string hasn't been retuned since.
+// What was heard of a string at that time, unless it's unusable, withdrawn or before a retuning.
 pub spec fn State.reading_at(self, serial: Serial, string: StringId, at: Moment) -> Reading? {
   strike = try @strikes.row((serial, string, at))
   measurement = try strike.measurement
+  if strike.is_withdrawn { return none }
   if @retuned_at(serial, string) is some(retuning) and at <= retuning { return none }
   Reading { at, tone: measurement.tone }
 }
@@ -238,7 +305,8 @@ fn State.track_of(self, serial: Serial, string: StringId) -> Track {
     invariant track.latest
       == if done == 0 { none } else { @reading_at(serial, string, rows[done - 1].0.2) }
 
-    track.add_strike(key.2, strike.measurement?.tone)
+    // A withdrawn strike gives no reading. It's never the newest, so it leaves no other trace.
+    track.add_strike(key.2, if strike.is_withdrawn { none } else { strike.measurement?.tone })
   }
 
   track

@@ -7,6 +7,7 @@ test "a string's quota stops new strikes, but not a retry" {
   var state = State {}
   state.add_piano("p1", [a4])
   for number in 0..400 { state.add_strike("p1", a4, hour(number), silence, hour(999)) }
+  state.withdraw("p1", a4, hour(0))  // It still counts.
   expect state.add_strike("p1", a4, hour(400), silence, hour(999)) fails :too_many_strikes
   expect state.add_strike("p1", a4, hour(399), silence, hour(999)) succeeds
 }
@@ -58,11 +59,24 @@ test "a piano doesn't see the strikes of one whose serial begins with its own" {
   expect state.tracks_of("p1")[0].readings.is_empty()
 }
 
-// Returns whether the rules allow a change to a piano with one strike and one retuning.
+test "a later strike of another string or piano doesn't let the newest be withdrawn" {
+  var state = State {}
+  for serial in ["p1", "p10"] { state.add_piano(serial, [a4, b4]) }
+  state.add_strike("p1", a4, hour(0), silence, hour(9))
+  state.add_strike("p1", b4, hour(1), silence, hour(9))
+  state.add_strike("p10", a4, hour(1), silence, hour(9))
+  expect state.withdraw("p1", a4, hour(0)) fails :newest_strike
+}
+
+fn withdrawn(strike: Strike) -> Strike { Strike { ..strike, is_withdrawn: true } }
+
+// Returns whether the rules allow a change to a piano with a retuning and three strikes, of which
+// the first is withdrawn.
 fn allows(change: fn(edit State)) -> Bool {
   var before = State {}
   before.pianos.put("p1", Piano { strings: [a4] })
-  before.strikes.put(("p1", a4, hour(1)), silence)
+  before.strikes.put(("p1", a4, hour(0)), withdrawn(silence))
+  for at in [hour(1), hour(2)] { before.strikes.put(("p1", a4, at), silence) }
   before.retunings.put(("p1", a4), Retuning { at: hour(1) })
   var after = copy before, tx = saved_state.fake_tx("", hour(9))
   change(edit after)
@@ -78,6 +92,16 @@ test "the store refuses to change or remove a list" {
 test "the store refuses to change or remove a strike" {
   expect not allows((edit state) => state.strikes.put(("p1", a4, hour(1)), sounded()))
   expect not allows((edit state) => state.strikes.remove(("p1", a4, hour(1))))
+}
+
+test "the store lets a strike be withdrawn, but not the newest, nor altered or brought back" {
+  expect allows((edit state) => state.strikes.put(("p1", a4, hour(1)), withdrawn(silence)))
+  expect not allows(
+    (edit state) => state.strikes.put(("p1", a4, hour(each(2, 3))), withdrawn(silence))
+  )
+  expect not allows((edit state) => state.strikes.put(("p1", a4, hour(1)), withdrawn(sounded())))
+  expect not allows((edit state) => state.strikes.put(("p1", a4, hour(0)), silence))
+  expect not allows((edit state) => state.strikes.remove(("p1", a4, hour(0))))
 }
 
 test "the store refuses to move a retuning back or remove it" {

@@ -83,15 +83,24 @@ fn respond(request: Request) -> Text {
       and time == at
       and identical(peaks, strike.peaks)
       and strike.measurement == fitting.measure(string.note, peaks)
+      and not strike.is_withdrawn
+  }
+
+  claim before State.withdraw(_, serial, string, at) {
+    request is :withdraw(asked, struck, time)
+      and asked == serial
+      and struck == string
+      and time == at
   }
 
   // No write is skipped.
   claim if succeeds and request is :piano(..) { State.add_piano returned _ }
   claim if succeeds and request is :strike(..) { State.add_strike returned _ }
+  claim if succeeds and request is :withdraw(..) { State.withdraw returned _ }
   claim if succeeds and request is :retune(..) { State.retune returned _ }
 
   // A write is only confirmed once the store has confirmed it.
-  claim if succeeds and request is :piano(..) | :strike(..) | :retune(..) {
+  claim if succeeds and request is :piano(..) | :strike(..) | :withdraw(..) | :retune(..) {
     saved_state.Database.change returned _
   }
 
@@ -115,6 +124,10 @@ fn respond(request: Request) -> Text {
         (state, tx) => state.add_strike(serial, string, at, strike, tx.now),
       )
       replies.strike(string.note, strike)
+    }
+    :withdraw(serial, string, at) => {
+      database.change(rules.no_caller(), (state, _) => state.withdraw(serial, string, at))
+      "OK"
     }
     :retune(serial, at, scope) => {
       database.change(rules.no_caller(), (state, tx) => state.retune(serial, scope, at, tx.now))
