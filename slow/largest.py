@@ -24,6 +24,13 @@ def fill(string):
     assert rig.strike("large", name, 400, peaks) == "ERR too_many_strikes"
 
 
+def withdraw_all(string):
+    name, inspector = string_name(*string), Client()
+    for day in range(399):
+        assert inspector.withdraw("large", name, day) == "OK", name
+    assert inspector.withdraw("large", name, 399) == "ERR newest_strike"
+
+
 def timed(title, work):
     start = time.monotonic()
     result = work()
@@ -50,6 +57,12 @@ with running_server() as server, ThreadPoolExecutor(32) as pool:
     time.sleep(1)
     timed("STRIKE during eight REPORTs", lambda: client.strike("other", "A0.1", 1, []))
     assert all(each == report for each in reports)
+
+    assert timed("WITHDRAW", lambda: client.withdraw("large", "C0.1", 0)) == "OK"
+    beats = client.listing("BEATS large")
+    timed("172,368 withdrawals", lambda: list(pool.map(withdraw_all, STRINGS)))
+    assert client.listing("BEATS large") == beats
+    assert " unmeasured=0 unjudged=432 " in client.listing("REPORT large")[0]
 
     assert timed("RETUNE", lambda: client.send("RETUNE large 2022-01-01T00:00:00Z ALL")) == "OK"
     assert " unmeasured=432 " in client.listing("REPORT large")[0]

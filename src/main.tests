@@ -272,6 +272,102 @@ test "a sound grand passes once a strike of the wrong key is withdrawn" {
   })
 }
 
+test "a string that's really slipping is still found by the strikes that are left" {
+  with_server(() => {
+    sweep_grand(3, (string, day) => if "{string}" == "C4.2" { 3.0 * F64(day) } else { 0.0 })
+    beats = send("inspector", "BEATS p1")
+    expect send("inspector", "WITHDRAW p1 C4.2 {morning(0) + 10s * 84}") == "OK"
+    expect send("inspector", "REPORT p1").lines()[2]
+      == "slipping C4.2 fell=3.00 neighbors_fell=0.00 days=1.0"
+    expect send("inspector", "BEATS p1") == beats
+  })
+}
+
+// Runs README.md's session, and returns its report.
+fn run_demo() -> Text {
+  sign_in(["rig", "inspector"])
+  requests = """
+    PIANO demo D4:3 A4:1
+    STRIKE demo D4.1 2027-01-04T08:00:00Z 293.66 587.68 882.39 1178.16
+    STRIKE demo D4.2 2027-01-04T08:00:10Z 293.66 587.68 882.39 1178.16
+    STRIKE demo D4.3 2027-01-04T08:00:20Z 293.66 587.68 882.39 1178.16
+    STRIKE demo A4.1 2027-01-04T08:00:30Z 440.00 880.92 1323.69 1769.21
+    STRIKE demo D4.1 2027-01-05T08:00:00Z 292.98 586.32 880.35 1175.44
+    STRIKE demo D4.2 2027-01-05T08:00:10Z 292.98 586.32 880.35 1175.44
+    STRIKE demo D4.3 2027-01-05T08:00:20Z 292.98 586.32 880.35 1175.44
+    STRIKE demo A4.1 2027-01-05T08:00:30Z 60 437.47 875.85 1100 1316.07 1759.02
+    """
+  for request in requests.lines() { expect send("rig", request).starts_with("OK ") }
+  send("inspector", "REPORT demo")
+}
+
+test "a withdrawn strike doesn't count as a neighbor's" {
+  with_server(() => {
+    expect run_demo().lines()[1]
+      == "verdict failed slipping=1 rough=1 unmeasured=0 unjudged=3 unchecked=0"
+    expect send("inspector", "WITHDRAW demo D4.1 2027-01-04T09:00:00+01:00") == "OK"
+    expect send("inspector", "REPORT demo").lines()[1]
+      == "verdict failed slipping=0 rough=1 unmeasured=0 unjudged=4 unchecked=0"
+  })
+}
+
+test "a bad withdrawal is refused, and the report is unchanged" {
+  (words, reason) = each(
+    ("demo A4.1 2027-01-05T08:00:30Z", "newest_strike"),
+    ("demo A4.1 2027-01-04T08:00:31Z", "unknown_strike"),
+    ("demo A4.1 9999-01-01T00:00:00Z", "unknown_strike"),
+    ("demo A4.2 2027-01-04T08:00:30Z", "unlisted_string"),
+    ("other A4.1 2027-01-04T08:00:30Z", "unknown_piano"),
+    ("demo A4.1", "bad_arguments"),
+    ("demo A4.1 2027-01-04T08:00:30Z 440", "bad_arguments"),
+    ("de/mo A4.1 2027-01-04T08:00:30Z", "bad_serial"),
+    ("demo A4 2027-01-04T08:00:30Z", "bad_string"),
+    ("demo A4.1 monday", "bad_time"),
+  )
+  with_server(() => {
+    report = run_demo()
+    expect send("inspector", "WITHDRAW {words}") == "ERR {reason}"
+    expect send("inspector", "REPORT demo") == report
+  })
+}
+
+fn withdrawn_lines(connection: Str) -> List<Bool> {
+  send(connection, "HISTORY demo A4.1").lines()[1..].map(line => line.ends_with(" withdrawn"))
+}
+
+test "whatever fails, a confirmed withdrawal is kept, and a retry is safe" {
+  with_server(() => {
+    _ = run_demo()
+    request = "WITHDRAW demo A4.1 2027-01-04T08:00:30Z"
+    reply = simulate(() => send("inspector", request))
+    power_loss()
+    start([])
+    sign_in(["retry"])
+    if reply == "OK" { expect withdrawn_lines("retry") == [true, false] }
+    expect send("retry", request) == "OK"
+    expect withdrawn_lines("retry") == [true, false]
+  })
+}
+
+test "when inspectors withdraw while rigs strike, the newest stands and no withdrawal is lost" {
+  with_server(() => {
+    _ = run_demo()
+    sign_in(["client-0", "client-1", "client-2", "client-3"])
+    requests = [
+      "WITHDRAW demo A4.1 2027-01-04T08:00:30Z",
+      "STRIKE demo A4.1 2027-01-04T08:00:30Z 440.00 880.92 1323.69 1769.21",
+      "WITHDRAW demo A4.1 2027-01-05T08:00:30Z",
+      "STRIKE demo A4.1 2027-01-05T08:00:35Z",
+    ]
+    replies = simulate(only: [], () => tasks.map_index(4, i => send("client-{i}", requests[i])))
+    expect replies[0] == "OK"
+      and replies[1].starts_with("OK usable ")
+      and replies[3] == "OK unusable"
+    expect replies[2] is "OK" | "ERR newest_strike"
+    expect withdrawn_lines("inspector") == [true, replies[2] == "OK", false]
+  })
+}
+
 // What the server should know of a strike.
 data Sent { string: StringId, at: Moment, request: Text, reply: Text, is_withdrawn: Bool = false }
 

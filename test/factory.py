@@ -44,8 +44,15 @@ class Client:
         return [self.replies.readline().rstrip() for _ in range(count)]
 
     def strike(self, serial, string, days, peaks):
-        at = (datetime(2020, 1, 1, 23, 45) + timedelta(days=days)).isoformat()
-        return self.send(f"STRIKE {serial} {string} {at}Z " + " ".join(f"{hz:.4f}" for hz in peaks))
+        words = " ".join(f"{hz:.4f}" for hz in peaks)
+        return self.send(f"STRIKE {serial} {string} {time_after(days)} {words}")
+
+    def withdraw(self, serial, string, days):
+        return self.send(f"WITHDRAW {serial} {string} {time_after(days)}")
+
+
+def time_after(days):
+    return (datetime(2020, 1, 1, 23, 45) + timedelta(days=days)).isoformat() + "Z"
 
 
 def string_name(note, position):
@@ -118,9 +125,16 @@ def sweep_falling_grand(serial):
 
 def main():
     pianos = {"sound": [], "loose": ["A0.1", "F#3.2", "C8.3"], "unison": ["D5.1", "D5.2", "D5.3"]}
+    pianos["patch"] = [string_name(note, at) for note in range(84, 90) for at in positions(note)]
     with running_server(), ThreadPoolExecutor() as pool:
         list(pool.map(sweep_grand, pianos.keys(), pianos.values()))
         sweep_falling_grand("falling")
+
+        # The rig once hit C#4 for C4.1.
+        client = Client()
+        client.strike("sound", "C4.1", 0.014, partials(61, tuned_cents(61), stiffness_of(61), 8))
+        assert client.listing("REPORT sound")[1].startswith("slipping C4.1 ")
+        assert client.withdraw("sound", "C4.1", 0.014) == "OK"
 
     # That server was killed, so this one starts from what it had saved.
     with running_server() as server, ThreadPoolExecutor(100) as pool:
