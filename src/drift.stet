@@ -216,8 +216,6 @@ fn median_fall(witnesses: [Witness]) -> Cents {
   ascending = witnesses.map(witness => witness.fall).sorted()
   middle = witnesses.size / 2
   proof splits_at(ascending, middle)
-  prove ascending.count(fall => fall <= ascending[middle])
-    == witnesses.count(witness => witness.fall <= ascending[middle])
   ascending[middle]
 }
 

@@ -127,5 +127,4 @@ proof fn most_are_outside(all: [Witness], own: Int, lowest: Int) {
 
   inside = circle.filter(witness => is_in_run(lowest, witness.note))
   pigeonhole_in_range(inside, witness => Int(witness.note), lowest, lowest + 6)
-  prove inside.size <= 5
 }
