@@ -1,7 +1,7 @@
 # Notes
 
 ## Open questions
-None.
+- **Should a run of loose notes be found on a short list?** Rule 8 is kept as far as the wide circle can keep it. If six notes of an eight-note list fall, they're cleared, since that looks like the whole piano falling while two notes rise. On a full keyboard, it only matters if the notes around the run missed a sweep or were retuned.
 
 ## Rules that always hold
 1. A whole piano drifting together is never blamed on individual strings.
