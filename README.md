@@ -58,7 +58,7 @@ A write is on disk before its `OK`, and any request can safely be sent twice. So
 ## Reading a report
 A piano has `failed` if anything is slipping or rough. Otherwise it's `incomplete` if any other line follows the verdict, and has `passed` if none does. Only a string's strikes since its latest retuning count, and not those that were withdrawn. **Strings are compared only by strikes within an hour of each other,** so after a retuning, sweep the whole piano on two more days. Only falls up to a string's latest strike count, so **a string that's pulled up with no `RETUNE` loses its slip.**
 
-The whole piano moves within that hour too, so it's allowed a cent for every 3 minutes between two strings' strikes. A difference that's over its tolerance, but that this could explain, neither blames a string nor clears it. In a usual grand's sweep at 10 seconds a string, that only matters for a run of notes that falls by up to 4.22 cents. It matters more for a slow rig, or a string that's struck again much later. A difference that's within its tolerance is always cleared, so **the piano's movement can hide a fault in a string that's struck long after the others.**
+The whole piano moves within that hour too, so it's allowed a cent for every 3 minutes between two strings' strikes. A difference that's over its tolerance, but that this could explain, neither blames a string nor clears it. In a usual grand's sweep at 10 seconds a string, that seldom matters, though a run of notes that falls by up to 4.22 cents may be left unjudged. It matters more for a slow rig, or a string that's struck again much later. A difference that's within its tolerance is always cleared, so **the piano's movement can hide a fault in a string that's struck long after the others.**
 
 | Line | Meaning |
 |-|-|
@@ -93,7 +93,7 @@ The spec's three rules are proved from the stored strikes and retunings to the r
 3. **A piano can't pass while a string on its list is unmeasured.** It's listed as `unmeasured` exactly when it has no strike since its retuning, or its newest is unusable. Which strikes are usable is only tested.
 
 These are proved too:
-- **A string that slips alone is found.** A string is listed as `slipping` or `unjudged` exactly when the table above says so, and `neighbors_fell` is the median of that circle's falls, by their nearest strikes. So one that falls too far beside all of its neighbors is listed, if three were struck with it both times. That the line shows its worst span is only tested.
+- **A string that slips alone is found.** A string is listed as `slipping` or `unjudged` exactly when the table above says so, and `neighbors_fell` is the median of its circle's falls, by their nearest strikes. So one that falls too far beside all of its neighbors is listed, if three were struck with it both times. That the line shows its worst span is only tested.
 - **Up to six adjacent notes can't vouch for each other.** A string isn't cleared if it fell over 2 cents further than all of its neighbors outside such a run, and six of those notes were struck with it both times. It's `slipping` if the piano's movement can't explain any of those differences.
 - **No interval is missed.** Every pair of strings that the table of intervals covers is judged. An interval is `rough` exactly when one of its pairs is, and smooth only if all of them are within its tolerance. The table itself, the arithmetic of a beat, and that no interval is needlessly `unchecked` are only tested.
 - **A withdrawn strike counts for nothing.** A report's readings, of a string or of its neighbors, are exactly the usable strikes since their retunings that aren't withdrawn. Withdrawing leaves every string's newest strike and its reading as they were, and so which strings are unmeasured. That it changes no interval is only tested.
