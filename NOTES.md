@@ -1,7 +1,7 @@
 # Notes
 
 ## Open questions
-- **Should a run of loose notes be found on a short list?** Rule 8 is kept as far as the wide circle can keep it. If six notes of an eight-note list fall, they're cleared, since that looks like the whole piano falling while two notes rise. On a full keyboard, it only matters if the notes around the run missed a sweep or were retuned.
+None.
 
 ## Rules that always hold
 1. A whole piano drifting together is never blamed on individual strings.
@@ -14,6 +14,8 @@
 8. Up to six adjacent notes that fall together can't vouch for each other, if six other notes within an octave were struck with them.
 9. A withdrawn strike counts for nothing, for its own string or as a neighbor's, but is never lost from the record.
 10. Withdrawing never changes which strings are unmeasured, or any interval.
+11. Making a work list's moves cures every rough pair whose interval isn't listed as stuck, and makes no other pair rough.
+12. No move is needless: moving only some of the listed strings can't meet the goals. A piano with no rough interval gets no moves, however far the whole of it has drifted.
 
 ## Other rules
 - Every token may use every command, so a rig can withdraw a strike too.
@@ -29,8 +31,13 @@
 - A verdict is worked out afresh for each report, so a later strike, withdrawal or retuning can take a pass away.
 - A fall that the whole piano might explain keeps a string unjudged until a later sweep settles it. If it's the earlier of the two strikes that was far from the neighbors', that can take a withdrawal or a retuning.
 - A string that rises against its neighbors isn't slipping, though its intervals may be rough.
+- A run of loose notes on a short list may be cleared. If six notes of eight fall, that looks like the whole piano falling while two notes rise. On a full keyboard, it only matters if the notes around the run missed a sweep or were retuned.
 - The edge of a section that moves as one can be listed as slipping, if a note just inside it wasn't struck at both times.
 - A piano can't pass if one of its strings has fewer than three strings of other notes within an octave.
+- Of two rough intervals that can't both be cured, the later in `BEATS` is the stuck one.
+- A work list keeps strings still in order of trust: those that aren't slipping, then those with fewer rough pairs (stuck or not), the note nearer to E4, the lower note, the smaller sum of its pairs' errors without their signs, and the lower-numbered string. Each stays if the goals can still be met with it and those that stayed before it.
+- A string's move is halfway between the least and the greatest that could meet the goals, rounded down to a hundredth, so -1.005 is -1.01.
+- The largest piano's work list comes within 5 seconds, however badly it's tuned.
 - A peak is a stray if it's over 3 cents from every partial, or 1.5 cents from C6 up. So is one beyond the 32nd partial, or a high one that follows three missing partials.
 - A strike is unusable if strays crowd out its fullest series of partials, even if a thinner series would fit.
 - A strike is unusable if it sounds like the octave below, or its stiffness is under 0.00001. The most stiffness allowed is 0.002 below C3, 0.01 below C6 and 0.05 from there up.
