@@ -35,7 +35,13 @@ pub data Beat {
 // rough, but one can't be compared, or has an error that the whole piano's drift might explain.
 pub type Sound = smooth(Beat) | rough(Beat) | unchecked
 
-pub data Interval { kind: Kind, lower: Note, upper: Note, sound: Sound }
+pub data Interval {
+  kind: Kind,
+  lower: Note,
+  upper: Note,
+  sound: Sound,
+  pairs: List<Beat>,  // One for each two of its strings that could be compared.
+}
 
 // Returns every interval between a piano's strings.
 pub fn predict(piano: [Track]) -> List<Interval> {
@@ -73,7 +79,8 @@ pub fn predict(piano: [Track]) -> List<Interval> {
 
       // A note with one string has no unison.
       if beats.is_empty() { continue }
-      interval = Interval { kind, lower, upper, sound: judge(kind, beats) }
+      pairs = beats.filter_map(beat => beat)
+      interval = Interval { kind, lower, upper, sound: judge(kind, beats), pairs }
       prove is_founded(interval, piano)
       prove every low in lower_tracks {
         every high in piano {
@@ -134,7 +141,7 @@ fn judge(kind: Kind, beats: [Beat?]) -> Sound {
   if is_settled { :smooth(worst) } else { :unchecked }
 }
 
-fn Beat.is_rough(self, kind: Kind) -> Bool {
+pub fn Beat.is_rough(self, kind: Kind) -> Bool {
   claim result == is_too_wide(kind, self)
 
   @error.abs() > kind.tolerance and not tracks.could_drift(@error.abs(), @time_apart)

@@ -97,6 +97,18 @@ test "a pair of strings that's in doubt doesn't hide a rough one" {
     == ["unison A4.1 A4.2"]
 }
 
+test "an interval keeps every pair that was compared, whether it's smooth, rough or in doubt" {
+  late = workshop.track(StringId { note: 69, position: 3 }, [(morning(0) + 1h, -9.0)])
+  unmeasured = workshop.track(StringId { note: 69, position: 4 }, [])
+  cents = each(0.0, 3.0)
+  unison = [struck_once("A4.1", 0.0, 0.0007), struck_once("A4.2", cents, 0.0007), late, unmeasured]
+  expect predict(unison)[0].pairs.map(pair => "{pair.lower} {pair.upper} {pair.error}") == [
+    "A4.1 A4.2 {cents.to_fixed(2)}",
+    "A4.1 A4.3 -9.00",
+    "A4.2 A4.3 {(-9.0 - cents).to_fixed(2)}",
+  ]
+}
+
 test "each interval has the partials, the notes and the tolerance that README.md gives" {
   keys = workshop.strings("C0-B8:2").map(string => workshop.track(string, []))
   intervals = predict(keys)
