@@ -1,4 +1,5 @@
 import random
+import ./work_model
 import ./workshop { morning }
 
 // A piano that was struck all at once. Each string is at 0 cents unless it's named.
@@ -39,4 +40,68 @@ test "a piano that was tuned by ear needs no work, however far all of it has dri
   strikes = [(morning(0), 0.0), (morning(1), drift)]
   work = list_for(workshop.strings(workshop.grand).map(string => workshop.track(string, strikes)))
   expect work == Work { repairs: [], moves: Moves(), stuck: [], unchecked: 0 }
+}
+
+// A few related notes, swept on two days. Some strings slip, are too stiff, are struck late or are
+// unusable. Pitches come from a short list, so that trust is often tied.
+fn any_piano(edit rng: random.Rng) -> List<Track> {
+  lowest = [29, 41, 52, 58][rng.below(4)]
+  var piano = List<Track>()
+  for semitones in [0, 4, 5, 7, 9, 12, 16, 17, 19, 24] {
+    note = Note(lowest + semitones)
+    offset = [0.0, 0.0, 0.0, 2.5, -7.0, 12.01][rng.below(6)]
+    for position in 1..=rng.below(5) {
+      cents = offset + [0.0, 0.0, 0.0, 0.0, 1.5, -3.0, 5.0][rng.below(7)]
+      stiffness = if rng.chance(0.1) { 0.0001 + 0.0003 * rng.float() } else { 0.0001 }
+      late = if rng.chance(0.15) { [10m, 40m, 70m][rng.below(3)] } else { 0s }
+      var track = Track(StringId { note, position }, none)
+      fall = if rng.chance(0.1) { 6.0 } else { 0.0 }
+      track.add_strike(morning(0), workshop.tone(cents + fall, stiffness))
+      track.add_strike(morning(1) + late, workshop.tone(cents, stiffness))
+      if rng.chance(0.05) { track.add_strike(morning(1) + 2h, none) }
+      piano.push(track)
+    }
+  }
+
+  piano
+}
+
+test "a work list is the slow model's" (seed: u64) {
+  var rng = random.new(seed)
+  piano = any_piano(edit rng)
+  report = inspection.inspect(piano)
+  slipping = report.slipping.map(slip => slip.string)
+  expected = work_model.answer(piano, slipping)
+  work = list_for(piano)
+  expect work.repairs == slipping and work.unchecked == report.unchecked.size
+  expect work.stuck.map(interval => (interval.kind, Int(interval.lower))) == expected.stuck
+  expect piano.map(track => (work.moves.get(track.string) else 0).units) == expected.moves
+  expect work.moves.keys().is_sorted() and not work.moves.values().has(0)
+}
+
+// The piano as it would have sounded, if those moves had been made before its latest strikes.
+fn after_moves(piano: [Track], moves: Moves) -> List<Track> {
+  piano.map(track => {
+    var moved = Track(track.string, none)
+    if track.latest is some(reading) {
+      pitch = overtones.Pitch(reading.tone.pitch + (moves.get(track.string) else 0))
+      moved.add_strike(reading.at, overtones.Tone { ..reading.tone, pitch })
+    }
+
+    moved
+  })
+}
+
+test "once the moves are made, only pairs that were stuck are rough, and none is worse" (
+  seed: u64,
+) {
+  var rng = random.new(seed)
+  piano = any_piano(edit rng)
+  work = list_for(piano)
+  before = work_model.pairs_of(piano)
+  for index, pair in work_model.pairs_of(after_moves(piano, work.moves)) {
+    if not pair.is_rough { continue }
+    expect work.stuck.any(interval => interval.kind == pair.kind and interval.lower == pair.note)
+    expect before[index].is_rough and pair.error.abs() <= before[index].error.abs()
+  }
 }
