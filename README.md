@@ -1,5 +1,5 @@
 # Listening to New Pianos
-A TCP server that collects the overtones that a test rig hears from each string of a new piano. It fits each string's stiffness, discards stray peaks and predicts how related notes will beat. The inspector gets the rough intervals, the strings that slip faster than their neighbors, and a verdict.
+A TCP server that collects the overtones that a test rig hears from each string of a new piano. It fits each string's stiffness, discards stray peaks and predicts how related notes will beat. The inspector gets the rough intervals, the strings that slip faster than their neighbors, and a verdict. The tuner gets a work list.
 
 ## Running it
 
@@ -45,9 +45,10 @@ A request is one line of words, and its reply begins with `OK` or `ERR`. A listi
 | `AUTH token` | Signs in. It has to be the first line. |
 | `PIANO serial section…` | Lists a piano's strings. Each section is a run of notes and how many strings each has, so a usual grand is `A0-E1:1 F1-A#2:2 B2-C8:3`. |
 | `STRIKE serial string time hz…` | Records one string's peaks, in any order. The reply is `OK usable` and the fit, or `OK unusable` if the string should be struck again. |
-| `WITHDRAW serial string time` | Sets a wrong strike aside for good, so that `REPORT` and `BEATS` answer as if it had never been sent. A string's newest strike by time, usable or not, gets `ERR newest_strike`, so strike it again first. |
+| `WITHDRAW serial string time` | Sets a wrong strike aside for good, so that `REPORT`, `WORK` and `BEATS` answer as if it had never been sent. A string's newest strike by time, usable or not, gets `ERR newest_strike`, so strike it again first. |
 | `RETUNE serial time string…` | Records when the tuner finished with those strings, or with `ALL`. |
 | `REPORT serial` | Lists the verdict, and then everything that keeps the piano from passing. |
+| `WORK serial` | Lists the strings to repair, the strings to move and how far, and the intervals that tuning can't cure. It stores nothing. |
 | `BEATS serial` | Lists every interval, including the smooth ones. |
 | `HISTORY serial string` | Lists a string's strikes, with their peaks and fits. A withdrawn one's line ends in ` withdrawn`. |
 
@@ -84,6 +85,28 @@ So **a run of up to six loose notes is found, and a longer one may be taken for 
 | octave | 2:1 | from F4 | 6 |
 
 A string with stiffness B has partials in proportion to n·√(1 + Bn²). A strike is usable if its peaks fit such a series within 200 cents of the note. That takes 6 of the first 10 partials below C3, 4 of the first 6 below C6, and 3 of the first 4 from there up. They also have to outnumber the strays among them.
+
+## The tuner's round
+After the session above, `WORK demo` gives:
+
+    OK lines=3
+    work repair=1 move=1 stuck=0 unchecked=0
+    repair A4.1
+    move A4.1 cents=6.92
+
+1. **Ask once,** after a full sweep, and keep the list. A retuned string has no measurement, so a list that's asked for halfway leaves it out, and may differ for the others.
+2. **Repair** each `repair` string, which is one that `REPORT` calls slipping. Tuning won't cure a loose pin.
+3. **Make every move.** Raise each `move` string by that many cents, or lower it if they're negative. The moves only work together, so making some of them can leave more intervals rough.
+4. **Send `RETUNE`,** naming every string that was repaired or moved, as in `RETUNE demo 2027-01-05T12:00:00Z A4.1`.
+5. **Sweep again,** the whole piano, on two more days.
+
+**A move is from where the string stands,** as its latest strike found it, and not from a pitch table. So if a repair changes a string's pitch, bring it back first.
+
+A pair is two strings of one interval that are both measured, and whose latest strikes are within an hour. The moves meet two goals. They bring each rough pair within half its tolerance, which leaves room for the tuner's hand, unless its interval is listed as in `stuck unison 6:6 A2 A2`. And they leave every other pair within half its tolerance, or no further out than it is. An interval is stuck if no moves could cure it along with the earlier ones that aren't. A string with no pairs never moves.
+
+**Unchecked intervals aren't protected:** a move can spoil two strings that couldn't be compared. `unchecked` counts those intervals as `REPORT` does, and warns that the list may be partial. An interval that's rough counts as rough, even if one of its strings couldn't be compared, so look at the report's `unmeasured` too.
+
+No move can be left out, but **the list isn't always the shortest possible.** It keeps the most trusted strings still, in the order that NOTES.md gives, even if moving one of those would spare several others.
 
 ## What's proved
 The spec's three rules are proved from the stored strikes and retunings to the report, whatever its verdict.

@@ -12,6 +12,7 @@ pub type Request =
   | withdraw(serial: Serial, string: StringId, at: Moment)
   | retune(serial: Serial, at: Moment, scope: Scope)
   | report(serial: Serial)
+  | work(serial: Serial)
   | beats(serial: Serial)
   | history(serial: Serial, string: StringId)
 
@@ -34,9 +35,10 @@ pub fn parse(line: [u8]) -> Request {
     ["RETUNE", serial, at, _, ..] =>
       :retune(parse_serial(serial), parse_time(at), :strings(words[3..].map(parse_string)))
     ["REPORT", serial] => :report(parse_serial(serial))
+    ["WORK", serial] => :work(parse_serial(serial))
     ["BEATS", serial] => :beats(parse_serial(serial))
     ["HISTORY", serial, string] => :history(parse_serial(serial), parse_string(string))
-    ["PIANO" | "STRIKE" | "WITHDRAW" | "RETUNE" | "REPORT" | "BEATS" | "HISTORY", ..] =>
+    ["PIANO" | "STRIKE" | "WITHDRAW" | "RETUNE" | "REPORT" | "WORK" | "BEATS" | "HISTORY", ..] =>
       fail Rejection.bad_arguments
     else => fail Rejection.unknown_command
   }

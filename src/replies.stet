@@ -1,8 +1,9 @@
 // The wording of replies. A listing is `OK lines=N`, followed by that many lines.
 import ./inspection { Report, Slip }
-import ./intervals { Beat, Interval }
+import ./intervals { Beat, Interval, Kind }
 import ./keyboard { Note, note_name }
 import ./state { Strike }
+import ./work { Work }
 
 pub fn strike(note: Note, recorded: Strike) -> Text { "OK {describe_strike(note, recorded)}" }
 
@@ -52,6 +53,18 @@ fn report_lines(found: Report) -> List<Text> {
   lines
 }
 
+pub fn work_list(list: Work) -> Text { listing(work_lines(list)) }
+
+fn work_lines(list: Work) -> List<Text> {
+  counts = "work repair={list.repairs.size} move={list.moves.size} stuck={list.stuck.size}"
+    + " unchecked={list.unchecked}"
+  var lines: List<Text> = [counts]
+  lines += list.repairs.map(string => "repair {string}")
+  lines += list.moves.map((string, cents) => "move {string} cents={cents}")
+  lines += list.stuck.map(interval => "stuck {name_interval(interval)}")
+  lines
+}
+
 pub fn beats(predicted: [Interval]) -> Text { listing(predicted.map(describe_interval)) }
 
 fn describe_slip(slip: Slip) -> Text {
@@ -65,13 +78,19 @@ fn describe_slip(slip: Slip) -> Text {
 fn describe_interval(interval: Interval) -> Text {
   claim not result.starts_with("slipping")
 
-  kind = "{interval.kind.title} {interval.kind.partials.0}:{interval.kind.partials.1}"
+  kind = name_kind(interval.kind)
   match interval.sound {
     :smooth(beat) => "smooth {kind} {describe_beat(beat)}"
     :rough(beat) => "rough {kind} {describe_beat(beat)}"
-    :unchecked => "unchecked {kind} {note_name(interval.lower)} {note_name(interval.upper)}"
+    :unchecked => "unchecked {name_interval(interval)}"
   }
 }
+
+fn name_interval(interval: Interval) -> Text {
+  "{name_kind(interval.kind)} {note_name(interval.lower)} {note_name(interval.upper)}"
+}
+
+fn name_kind(kind: Kind) -> Text { "{kind.title} {kind.partials.0}:{kind.partials.1}" }
 
 fn describe_beat(beat: Beat) -> Text {
   "{beat.lower} {beat.upper} beats={beat.rate.to_fixed(2)}"

@@ -14,6 +14,7 @@ import ./protocol { Request }
 import ./rejection { Rejection }
 import ./replies
 import ./state { database, State, Strike }
+import ./work
 
 const max_line_size = 4_096
 
@@ -136,6 +137,10 @@ fn respond(request: Request) -> Text {
     :report(serial) => {
       report = store.read_state(database.state(), state => inspection.report_on(state, serial))
       replies.report(report)
+    }
+    :work(serial) => {
+      list = store.read_state(database.state(), state => work.list_for(state.tracks_of(serial)))
+      replies.work_list(list)
     }
     :beats(serial) => {
       predicted =
