@@ -3,6 +3,7 @@
 
 Run it in an empty folder, with the built server's path in PROGRAM and a free port in PORT.
 """
+import random
 import sys
 import time
 from concurrent.futures import ThreadPoolExecutor
@@ -22,6 +23,15 @@ def fill(string):
     for day in range(400):
         assert rig.strike("large", name, day, peaks).startswith("OK usable"), name
     assert rig.strike("large", name, 400, peaks) == "ERR too_many_strikes"
+
+
+def fill_badly(string):
+    """Every strike is at a new pitch, so that strings slip and every interval is rough."""
+    name, rig, rng = string_name(*string), Client(), random.Random(str(string))
+    for day in range(400):
+        series = partials(string[0], rng.uniform(-90, 90), rng.uniform(0.00005, 0.0005), 64)
+        peaks = [hz if hz <= 100_000 else 1 + index for index, hz in enumerate(series)]
+        assert rig.strike("bad", name, day, peaks).startswith("OK "), name
 
 
 def withdraw_all(string):
@@ -53,6 +63,8 @@ with running_server() as server, ThreadPoolExecutor(32) as pool:
     report = timed("REPORT", lambda: client.listing("REPORT large"))
     assert " slipping=0 " in report[0] and " unmeasured=0 unjudged=0 " in report[0]
 
+    assert timed("WORK", lambda: client.listing("WORK large"))[0].startswith("work repair=0 ")
+
     reports = pool.map(lambda _: Client().listing("REPORT large"), range(8))
     time.sleep(1)
     timed("STRIKE during eight REPORTs", lambda: client.strike("other", "A0.1", 1, []))
@@ -66,3 +78,14 @@ with running_server() as server, ThreadPoolExecutor(32) as pool:
 
     assert timed("RETUNE", lambda: client.send("RETUNE large 2022-01-01T00:00:00Z ALL")) == "OK"
     assert " unmeasured=432 " in client.listing("REPORT large")[0]
+
+    assert client.send("PIANO bad C0-B8:4") == "OK strings=432"
+    list(pool.map(fill_badly, STRINGS))
+    start = time.monotonic()
+    work = timed("WORK, badly tuned", lambda: client.listing("WORK bad"))
+    assert time.monotonic() - start < 5 and len(work) > 432
+
+    lists = pool.map(lambda _: Client().listing("WORK bad"), range(8))
+    time.sleep(1)
+    timed("STRIKE during eight WORKs", lambda: client.strike("other", "A0.1", 2, []))
+    assert all(each == work for each in lists)
