@@ -122,10 +122,13 @@ These are proved too:
 - **A withdrawn strike counts for nothing.** A report's readings, of a string or of its neighbors, are exactly the usable strikes since their retunings that aren't withdrawn. Withdrawing leaves every string's newest strike and its reading as they were, and so which strings are unmeasured. That it changes no interval is only tested.
 - **The verdict follows from the lists.** A piano passes exactly when every string holds and every interval is smooth, and fails exactly when something is slipping or rough.
 - **The reply is that report,** for the piano that was asked about. It begins with the verdict, names every string that's slipping, unmeasured or unjudged, and calls no other slipping. The numbers in its lines, and the lines about intervals, are only tested.
+- **A work list's moves cure every rough pair whose interval isn't listed as stuck, and make no other pair rough.** They meet both goals, for every pair of the stored piano. That's by adding the moves to each pair's error, with the same time between its strikes. That a string which is really moved changes its errors by that much is only tested.
+- **No move is needless.** Moving only some of the listed strings, by any amounts, can't meet the goals. So a piano with no rough interval gets no moves, and nor does a string with no pairs. A stuck interval is rough, and no moves that meet the goals could cure it too. Which of two clashing intervals is the stuck one, the order of trust, and that a move is halfway through its range are only tested, against a slow model.
+- **`WORK` stores nothing, and its reply is that list,** for the piano that was asked about. It has a line for each move, and a `repair` line for each string that `REPORT` calls slipping. Its first line, its `stuck` lines and the order of its lines are only tested.
 - **Writes store what was asked for.** A list, a strike, a withdrawal or a retuning only succeeds once it's been made and the store has confirmed it, and a repeat changes nothing. The stored data refuses one exactly when it names an unknown piano, string or strike, conflicts with an earlier one, is dated in the future, is a string's 401st strike or withdraws its newest. That a write which is refused or fails gets `ERR`, and that nothing else that's well formed is refused, are only tested.
 - **No request can change a list, remove a strike or move a retuning back.** A strike only changes by being withdrawn, which can't be undone, and a string's newest never is. Every write is checked for those as well.
 - **A connection can't reach the store until its token is accepted.**
 
 The proofs begin after a line is parsed, and end before the reply's lines are joined and sent. They take each strike's fitted pitch and stiffness, Stet's store and its check of tokens on trust, and say nothing of a request that panics.
 
-The rest is only tested, on simulated pianos and not on a real rig's data. That includes the fit, the discarding of strays, the protocol, `HISTORY`, the wording of `BEATS`, and that confirmed writes survive crashes and power failures. test/factory.py runs whole pianos through the built server, and slow/largest.py times it at its limits.
+The rest is only tested, on simulated pianos and not on a real rig's data. That includes the fit, the discarding of strays, the protocol, `HISTORY`, the wording of `BEATS`, and that confirmed writes survive crashes and power failures. test/factory.py runs whole pianos through the built server, test/tuner.py checks and times its largest work lists, and slow/largest.py times it at its limits.

@@ -9,8 +9,11 @@ pub spec fn is_pair(kind: Kind, low: Track, high: Track) -> Bool {
 }
 
 // The error is over the tolerance, and over a cent for every 3 minutes between the strikes.
-spec fn is_too_wide(kind: Kind, beat: Beat) -> Bool {
-  size = beat.error.units.abs()
+pub spec fn is_too_wide(kind: Kind, beat: Beat) -> Bool { is_too_wide_after(kind, beat, 0) }
+
+// The same, once that many hundredths of a cent have been added to the error.
+pub spec fn is_too_wide_after(kind: Kind, beat: Beat, change: Int) -> Bool {
+  size = (beat.error.units + change).abs()
   size > kind.tolerance.units and size * 180_000_000 > 100 * beat.time_apart.micros()
 }
 
@@ -28,6 +31,9 @@ pub spec fn covers(interval: Interval, kind: Kind, low: Track, high: Track) -> B
     and interval.lower == low.string.note
     and interval.upper == high.string.note
     and heeds(interval.sound, kind, beat_between(kind, low, high))
+    and if beat_between(kind, low, high) is some(beat) {
+      any pair in interval.pairs { identical(pair, beat) }
+    }
 }
 
 // A rough interval shows the beat of two of its own strings, and that beat is too wide.
@@ -38,6 +44,19 @@ pub spec fn is_founded(interval: Interval, piano: [Track]) -> Bool {
         is_pair(interval.kind, low, high)
           and low.string.note == interval.lower
           and identical(beat_between(interval.kind, low, high), some(beat))
+      }
+    }
+  }
+}
+
+// Each of the interval's pairs is the beat of two of its own strings, and its sound heeds them all.
+pub spec fn has_own_pairs(interval: Interval, piano: [Track]) -> Bool {
+  every pair in interval.pairs {
+    heeds(interval.sound, interval.kind, some(pair)) and any low in piano {
+      any high in piano {
+        is_pair(interval.kind, low, high)
+          and low.string.note == interval.lower
+          and identical(beat_between(interval.kind, low, high), some(pair))
       }
     }
   }

@@ -51,6 +51,7 @@ pub fn predict(piano: [Track]) -> List<Interval> {
   }
 
   claim every interval in result { is_founded(interval, piano) }
+  claim every interval in result { has_own_pairs(interval, piano) }
 
   notes = piano.group_by(track => track.string.note)
   prove is_grouped(notes, piano)
@@ -58,6 +59,7 @@ pub fn predict(piano: [Track]) -> List<Interval> {
   var intervals = List<Interval>()
   for lower, lower_tracks in notes {
     invariant every interval in intervals { is_founded(interval, piano) }
+    invariant every interval in intervals { has_own_pairs(interval, piano) }
     invariant every kind: Kind {
       every low in piano {
         _rest.has(low.string.note) or covers_all_above(intervals, kind, low, piano)
@@ -67,6 +69,7 @@ pub fn predict(piano: [Track]) -> List<Interval> {
     spec earlier = intervals
     for done, kind in Kind.all {
       invariant every interval in intervals { is_founded(interval, piano) }
+      invariant every interval in intervals { has_own_pairs(interval, piano) }
       invariant earlier.is_prefix_of(intervals)
       invariant every i in 0..done {
         every low in lower_tracks { covers_all_above(intervals, Kind.all[i], low, piano) }
@@ -82,6 +85,7 @@ pub fn predict(piano: [Track]) -> List<Interval> {
       pairs = beats.filter_map(beat => beat)
       interval = Interval { kind, lower, upper, sound: judge(kind, beats), pairs }
       prove is_founded(interval, piano)
+      prove has_own_pairs(interval, piano)
       prove every low in lower_tracks {
         every high in piano {
           if is_pair(kind, low, high) { covers(interval, kind, low, high) }
@@ -149,7 +153,7 @@ pub fn Beat.is_rough(self, kind: Kind) -> Bool {
 
 // Returns none unless both strings were last measured together. Otherwise the whole piano's drift
 // in between would pass for a rough interval.
-fn beat_between(kind: Kind, lower: Track, upper: Track) -> Beat? {
+pub fn beat_between(kind: Kind, lower: Track, upper: Track) -> Beat? {
   claim if result is some(beat) {
     beat.lower == lower.string
       and beat.upper == upper.string

@@ -56,6 +56,11 @@ fn report_lines(found: Report) -> List<Text> {
 pub fn work_list(list: Work) -> Text { listing(work_lines(list)) }
 
 fn work_lines(list: Work) -> List<Text> {
+  // The counts come first, and then there's one line for each entry of each list.
+  claim result.size == 1 + list.repairs.size + list.moves.size + list.stuck.size
+  claim every string in list.repairs { result.has("repair {string}") }
+  claim every string, cents in list.moves { result.has("move {string} cents={cents}") }
+
   counts = "work repair={list.repairs.size} move={list.moves.size} stuck={list.stuck.size}"
     + " unchecked={list.unchecked}"
   var lines: List<Text> = [counts]

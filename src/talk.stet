@@ -112,6 +112,15 @@ fn respond(request: Request) -> Text {
     }
   }
 
+  // So is the work list, and asking for it stores nothing.
+  claim if succeeds and request is :work(serial) {
+    any work.list_on(_, asked) returned list {
+      asked == serial and result == replies.work_list(list)
+    }
+  }
+
+  claim if request is :work(_) { saved_state.Database.change never called }
+
   match request {
     :piano(serial, strings) => {
       database.change(rules.no_caller(), (state, _) => state.add_piano(serial, strings))
@@ -139,7 +148,7 @@ fn respond(request: Request) -> Text {
       replies.report(report)
     }
     :work(serial) => {
-      list = store.read_state(database.state(), state => work.list_for(state.tracks_of(serial)))
+      list = store.read_state(database.state(), state => work.list_on(state, serial))
       replies.work_list(list)
     }
     :beats(serial) => {

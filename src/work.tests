@@ -22,6 +22,13 @@ test "of two notes that disagree, the one nearer to E4 stays, and then the lower
   expect moves_for(struck_once("A#3:1 A#4:1", [("A#3.1", 10.0)])) == ["A#4.1 11.04"]
 }
 
+test "of two rough intervals that can't both be cured, the later is stuck" {
+  var piano = struck_once("A2:2", [])
+  piano[1].add_strike(morning(0) + 10s, workshop.tone(5.0, 0.0002))
+  expect moves_for(piano) == ["A2.2 -5.00"]
+  expect list_for(piano).stuck.map(interval => interval.kind) == [:bass_unison]
+}
+
 test "a string that's alone, unmeasured or struck at another time doesn't move" {
   var piano = struck_once("A4:4 C8:1", [("A4.2", 5.0), ("A4.3", 30.0), ("C8.1", -80.0)])
   piano[2].add_strike(morning(0) + 1m, none)
