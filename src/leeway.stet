@@ -69,7 +69,6 @@ pub fn Leeway.add_all(edit self, goals: [Goal]) -> Bool {
 
   var trial = copy self
   for done, goal in goals {
-    invariant trial.strings == @strings
     invariant every moves: Moves {
       trial.allows(moves)
         == (@allows(moves) and every earlier in goals[..done] { earlier.is_met(moves) })
@@ -137,7 +136,6 @@ fn Leeway.tighten(edit self, from: Size, to: Size, most: Cents) {
     // If this is no shortcut to `to`, it's none to any string beyond. That skips most of the work.
     if row[to] is some(limit) and limit <= reach { continue }
     for index, rest in onward {
-      invariant row.size == size
       invariant every b in index..size { row[b] == before[done][b] }
       invariant every b in 0..index { row[b]?.units == tightened(before, from, to, most, done, b) }
 

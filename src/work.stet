@@ -64,13 +64,11 @@ pub fn list_for(piano: [Track]) -> Work {
   var room = harmless_leeway(strings, predicted)
   stuck = cure_in_order(edit room, report.rough)
   moves = choose_moves(room, in_order_of_trust(strings, repairs, predicted))
-  prove every interval in stuck { not is_cured(interval, moves) }
   prove every other: Moves { room.allows(other) == meets_goals(predicted, stuck, other) }
   prove if every interval in predicted { interval.sound is not :rough(_) } { room.allows(Moves()) }
   prove if every interval in predicted { interval.sound is not :rough(_) } {
     not moves_fewer(Moves(), moves) and moves.is_empty()
   } by {
-    prove every string: StringId { move_of(Moves(), string) == 0 }
     prove if not moves.is_empty() { moves.has(moves.keys()[0]) }
   }
 
@@ -96,15 +94,9 @@ fn harmless_leeway(strings: List<StringId>, predicted: [Interval]) -> Leeway {
   }
 
   var room = Leeway(strings)
-  for done, interval in predicted {
-    invariant room.strings == strings
-    invariant every moves: Moves {
-      room.allows(moves) == every earlier in predicted[..done] { is_unharmed(earlier, moves) }
-    }
-
+  for interval in predicted {
     spec before = room
     for pairs_done, pair in interval.pairs {
-      invariant room.strings == strings
       invariant every moves: Moves {
         room.allows(moves)
           == (before.allows(moves) and every earlier in interval.pairs[..pairs_done] {
@@ -127,8 +119,7 @@ fn cure_in_order(edit room: Leeway, rough: [Interval]) -> List<Interval> {
 
   var stuck = List<Interval>()
   for done, interval in rough {
-    invariant room.strings == (old room).strings
-    invariant every earlier in stuck { is_among(earlier, rough) }
+    // Later goals only take moves away, so an interval that's stuck stays stuck.
     invariant sorts_out(room, old room, rough[..done], stuck)
 
     spec earlier_room = room

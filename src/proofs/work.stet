@@ -40,7 +40,6 @@ proof fn only_pairs_need_moves(
   claim has_a_pair(predicted, string)
 
   fewer = without(moves, string)
-  prove moves_fewer(fewer, moves)
   prove every interval in predicted {
     every pair in interval.pairs {
       has_a_pair(predicted, string) or error_after(pair, fewer) == error_after(pair, moves)
