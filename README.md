@@ -102,9 +102,9 @@ After the session above, `WORK demo` gives:
 
 **A move is from where the string stands,** as its latest strike found it, and not from a pitch table. So if a repair changes a string's pitch, bring it back first.
 
-A pair is two strings of one interval that are both measured, and whose latest strikes are within an hour. The moves meet two goals. They bring each rough pair within half its tolerance, which leaves room for the tuner's hand, unless its interval is listed as in `stuck unison 6:6 A2 A2`. And they leave every other pair within half its tolerance, or no further out than it is. An interval is stuck if no moves could cure it along with the earlier ones that aren't. A string with no pairs never moves.
+A pair is two strings of one interval that are both measured, and whose latest strikes are within an hour. The moves meet two goals. They bring each rough pair within half its tolerance, which leaves room for the tuner's hand, unless its interval is listed as in `stuck unison 6:6 A2 A2`. And they leave every other pair within half its tolerance, or no further out than it is. An interval is stuck if no moves could cure it along with the earlier ones that aren't, while the other pairs keep to the second goal. A string with no pairs never moves.
 
-**Unchecked intervals aren't protected:** a move can spoil two strings that couldn't be compared. `unchecked` counts those intervals as `REPORT` does, and warns that the list may be partial. An interval that's rough counts as rough, even if one of its strings couldn't be compared, so look at the report's `unmeasured` too.
+**Unchecked intervals aren't protected:** a move can spoil two strings that couldn't be compared. `unchecked` counts those intervals as `REPORT` does, and warns that the list may be partial. An interval that's rough counts as rough, even if one of its strings couldn't be compared, so look at the report's `unmeasured` too. An error that the piano's movement could explain gets no worse, but needn't be cured, so a quicker sweep may find it rough.
 
 No move can be left out, but **the list isn't always the shortest possible.** It keeps the most trusted strings still, in the order that NOTES.md gives, even if moving one of those would spare several others.
 
