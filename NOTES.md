@@ -1,7 +1,8 @@
 # Notes
 
 ## Open questions
-None.
+- Should `HISTORY` show a fall across a retuning? Its ticket compares a strike with the latest usable one at least 12 hours earlier, and doesn't mention retunings. That would break rule 2, so such a line gains no `fell` or `days`.
+- Earlier versions kept only each string's latest retuning, so any two strikes up to that one may have a forgotten retuning between them. For rule 2's sake they show no fall, though the ticket asks for falls on stored strikes. Is there another record of those retunings?
 
 ## Rules that always hold
 1. A whole piano drifting together is never blamed on individual strings.
@@ -16,6 +17,8 @@ None.
 10. Withdrawing never changes which strings are unmeasured, or any interval.
 11. Making a work list's moves cures every rough pair whose interval isn't listed as stuck, and makes no other pair rough.
 12. No move is needless: moving only some of the listed strings can't meet the goals. A piano with no rough interval gets no moves, however far the whole of it has drifted.
+13. Each `fell` in a history is exactly the difference of the `cents` on two lines of that listing. They're at least 12 hours apart, and neither is withdrawn.
+14. Asking for a history stores nothing, and changes no verdict or work list.
 
 ## Other rules
 - Every token may use every command, so a rig can withdraw a strike too.
@@ -30,6 +33,7 @@ None.
 - A slip only shows beside neighbors that haven't been retuned since, so retuning them can clear it.
 - A verdict is worked out afresh for each report, so a later strike, withdrawal or retuning can take a pass away.
 - A fall that the whole piano might explain keeps a string unjudged until a later sweep settles it. If it's the earlier of the two strikes that was far from the neighbors', that can take a withdrawal or a retuning.
+- A history's falls are worked out afresh too, so a strike, withdrawal or retuning that arrives late can change a line's fall, or take it away.
 - A string that rises against its neighbors isn't slipping, though its intervals may be rough.
 - A run of loose notes on a short list may be cleared. If six notes of eight fall, that looks like the whole piano falling while two notes rise. On a full keyboard, it only matters if the notes around the run missed a sweep or were retuned.
 - The edge of a section that moves as one can be listed as slipping, if a note just inside it wasn't struck at both times.
