@@ -17,14 +17,29 @@ pub data Strike {
   is_withdrawn: Bool = false,
 }
 
-// A string's latest retuning. Nothing before it is used, so the earlier ones aren't needed.
-data Retuning { at: Moment }
+// A string's latest retuning, and which of its retunings were kept. Earlier versions kept only the
+// latest, so their rows get that default.
+data Retuning { at: Moment, kept: Kept = :latest }
+
+type Kept = latest | all_after(Moment) | all
+
+fn Retuning.forgotten_until(self) -> Moment? {
+  match @kept {
+    :latest => @at
+    :all_after(time) => time
+    :all => none
+  }
+}
+
+// All that's known of when a string was retuned. Up to `forgotten_until`, it could be any time.
+pub data Retunings { times: List<Moment>, forgotten_until: Moment? }
 
 // The tables grow for as long as the factory makes pianos, so they're on disk.
 pub type State {
   pianos: store.Table<Serial, Piano, store.OnDisk> = store.Table(),
   strikes: store.Table<(Serial, StringId, Moment), Strike, store.OnDisk> = store.Table(),
   retunings: store.Table<(Serial, StringId), Retuning, store.OnDisk> = store.Table(),
+  retuning_times: store.Table<(Serial, StringId, Moment), (), store.OnDisk> = store.Table(),
 }
 
 pub State is store.Tables
@@ -70,6 +85,10 @@ pub State is saved_state.Stored {
     kept_retunings_advance =
       tx.keeps_rule("a retuning is only ever replaced by a later one", retunings_advance)
     proved require kept_retunings_advance
+
+    times_are_kept = after.retuning_times.all_old_rows(before.retuning_times, _ => false)
+    kept_times_are_kept = tx.keeps_rule("a retuning's time is never removed", times_are_kept)
+    proved require kept_times_are_kept
   }
 }
 
@@ -193,7 +212,11 @@ pub fn State.retune(edit self, serial: Serial, scope: Scope, at: Moment, now: Mo
     }
   }
 
-  claim identical(self, State { ..old self, retunings: @retunings })
+  claim identical(self, State {
+    ..old self,
+    retunings: @retunings,
+    retuning_times: @retuning_times,
+  })
 
   check_not_future(at, now)
   listed = @strings_of(serial)
@@ -212,10 +235,19 @@ pub fn State.retune(edit self, serial: Serial, scope: Scope, at: Moment, now: Mo
       }
     }
 
-    // Retunings may arrive in any order too.
-    if @retunings.get((serial, string)) is some(recorded) and recorded.at >= at { continue }
-    @retunings.put((serial, string), Retuning { at })
+    @record_retuning(serial, string, at)
   }
+}
+
+// Retunings may arrive in any order too.
+fn State.record_retuning(edit self, serial: Serial, string: StringId, at: Moment) {
+  key = (serial, string, at)
+  if not @retuning_times.has(key) { @retuning_times.insert(key, ()) }
+
+  latest = @retunings.get((serial, string))
+  if latest is some(recorded) and recorded.at >= at { return }
+  kept: Kept = if latest?.forgotten_until() is some(time) { :all_after(time) } else { :all }
+  @retunings.put((serial, string), Retuning { at, kept })
 }
 
 spec fn later_of(recorded: Moment?, at: Moment) -> Moment? { max(recorded else at, at) }
@@ -316,6 +348,13 @@ fn State.track_of(self, serial: Serial, string: StringId) -> Track {
 pub fn State.strikes_of(self, serial: Serial, string: StringId) -> List<(Moment, Strike)> {
   @check_listed(serial, string)
   @strikes.all().under((serial, string)).map(row => (row.key().2, row.value()))
+}
+
+pub fn State.retunings_of(self, serial: Serial, string: StringId) -> Retunings {
+  Retunings {
+    times: @retuning_times.all().under((serial, string)).keys().map(key => key.2),
+    forgotten_until: @retunings.get((serial, string))?.forgotten_until(),
+  }
 }
 
 fn State.strings_of(self, serial: Serial) -> List<StringId> {

@@ -51,6 +51,24 @@ test "in any order of arrival, a track begins after every retuning" (events: Lis
   expect track.latest?.at == current.last_items(1).filter(at => at % 2 == 0).map(hour).first()
 }
 
+test "every retuning of a string is kept once, in any order of arrival" (hours: List<Hour>) {
+  var state = State {}
+  for serial in ["p1", "p10"] { state.add_piano(serial, [a4, b4]) }
+  state.retune("p1", :strings([b4]), hour(8), hour(9))
+  state.retune("p10", :whole_piano, hour(8), hour(9))
+  for at in hours { state.retune("p1", :strings([a4]), hour(at), hour(9)) }
+  times = Set.of(hours).keys().sorted().map(at => hour(at))
+  expect state.retunings_of("p1", a4) == Retunings { times, forgotten_until: none }
+}
+
+test "what an earlier version forgot stays forgotten, and no more than that" (hours: List<Hour>) {
+  var state = State {}
+  state.add_piano("p1", [a4])
+  state.retunings.put(("p1", a4), Retuning { at: hour(3) })
+  for at in hours { state.retune("p1", :whole_piano, hour(at), hour(9)) }
+  expect state.retunings_of("p1", a4).forgotten_until == hour(3)
+}
+
 test "a piano doesn't see the strikes of one whose serial begins with its own" {
   var state = State {}
   state.add_piano("p1", [a4])
@@ -78,6 +96,7 @@ fn allows(change: fn(edit State)) -> Bool {
   before.strikes.put(("p1", a4, hour(0)), withdrawn(silence))
   for at in [hour(1), hour(2)] { before.strikes.put(("p1", a4, at), silence) }
   before.retunings.put(("p1", a4), Retuning { at: hour(1) })
+  before.retuning_times.put(("p1", a4, hour(1)), ())
   var after = copy before, tx = saved_state.fake_tx("", hour(9))
   change(edit after)
   saved_state.run_rules(before, after, edit tx)
@@ -109,4 +128,5 @@ test "the store refuses to move a retuning back or remove it" {
   expect allows((edit state) => state.retunings.put(("p1", a4), Retuning { at: hour(at) }))
     == (at == 2)
   expect not allows((edit state) => state.retunings.remove(("p1", a4)))
+  expect not allows((edit state) => state.retuning_times.remove(("p1", a4, hour(1))))
 }
