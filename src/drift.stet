@@ -11,7 +11,7 @@ import ./overtones { Cents }
 import ./tracks { Reading, Track }
 
 const tolerance: Cents = 2  // How much further than its neighbors a string may fall.
-const min_span = 12h        // Strikes that are closer than this count as the same day's.
+pub const min_span = 12h    // Strikes that are closer than this count as the same day's.
 const neighborhood_semitones = 12
 const min_neighbors = 3
 const max_neighbors = 12
@@ -31,8 +31,6 @@ data Witness { note: Note, fall: Cents, time_apart: Duration } where 0s <= time_
 data Comparison { span: Span, has_slipped: Bool }
 
 pub fn Span.excess(self) -> Cents { @fall - @neighbors_fall }
-
-pub fn Span.days(self) -> F64 { (@to - @from).float_seconds() / 86_400.0 }
 
 // Judges a string by its worst span that ends at its latest strike.
 pub fn judge(track: Track, piano: [Track]) -> Drift {

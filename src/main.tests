@@ -408,6 +408,27 @@ fn withdraw_at_random(edit sent: List<Sent>, edit rng: random.Rng) {
   expect listed_as("unmeasured", send("inspector", "REPORT p1")) == unmeasured
 }
 
+// The `cents` of a strike's reply, in hundredths, if it can be measured from or to.
+fn hundredths(strike: Sent) -> Int? {
+  if strike.is_withdrawn { return none }
+  (try strike.reply.cut_text(" cents=").1).cut(' ').0.replace(".", "").to_int()
+}
+
+// A slow model of what a strike's line gains in a history. The strikes may be in any order.
+fn expected_gain(strike: Sent, strikes: [Sent], retunings: [Moment]) -> Text {
+  end = hundredths(strike) else return ""
+  starts = strikes.filter(other => {
+    hundredths(other) is not none
+      and other.at + 12h <= strike.at
+      and retunings.all(retuning => (other.at <= retuning) == (strike.at <= retuning))
+  })
+
+  start = starts.max_by(other => other.at) else return ""
+  fell = (hundredths(start) else panic("it was usable")) - end
+  days = F64((strike.at - start.at).seconds()) / 86_400.0
+  " fell={(F64(fell) / 100.0).to_fixed(2)} days={days.to_fixed(1)}"
+}
+
 test "a piano is judged as if its withdrawn strikes were never sent, but keeps them" (seed: u64) {
   with_server(() => {
     var rng = random.new(seed), sent = List<Sent>()
@@ -439,10 +460,164 @@ test "a piano is judged as if its withdrawn strikes were never sent, but keeps t
       expect history.lines().size == 1 + strikes.size
       for index, strike in strikes {
         line = history.lines()[1 + index]
-        expect line.starts_with("{strike.at} {strike.reply.trim_prefix("OK ")} peaks=")
+        gain = expected_gain(strike, strikes, if "{string}" == "G4.1" { [retuned_at] } else { [] })
+        expect line.starts_with("{strike.at} {strike.reply.trim_prefix("OK ")}{gain} peaks=")
         expect line.ends_with(" withdrawn") == strike.is_withdrawn
       }
     }
+  })
+}
+
+test "the demo's history shows its falls, after a restart too, and changes nothing" {
+  with_server(() => {
+    report = run_demo()
+    list = send("inspector", "WORK demo")
+    history = send("inspector", "HISTORY demo A4.1")
+    expect history.lines()[2]
+      == "2027-01-05T08:00:30.000Z usable hz=437.47 cents=-9.99 stiffness=0.00069910 partials=4"
+        + " strays=2 fell=9.99 days=1.0 peaks=60,437.47,875.85,1100,1316.07,1759.02"
+    expect gains_in(history) == ["", "fell=9.99 days=1.0"]
+    power_loss()
+    start([])
+    sign_in(["after"])
+    expect send("after", "HISTORY demo A4.1") == history
+    expect gains_in(send("after", "HISTORY demo D4.1")) == ["", "fell=4.01 days=1.0"]
+    expect send("after", "REPORT demo") == report and send("after", "WORK demo") == list
+  })
+}
+
+// What each line of a history has between its fit and its peaks.
+fn gains_in(history: Str) -> List<Text> {
+  history.lines()[1..].map(line => {
+    words = line.cut_text(" peaks=").0.words().list()
+    words[if words[1] == "usable" { 7 } else { 2 }..].join(" ")
+  })
+}
+
+fn a4_gains() -> List<Text> { gains_in(send("tuner", "HISTORY p1 A4.1")) }
+
+// Each strike is a time since the first morning, and a pitch in cents.
+fn strike_a4(strikes: [(Duration, F64)]) {
+  for (time, cents) in strikes {
+    strike_even(StringId { note: 69, position: 1 }, morning(0) + time, cents, 0.0007)
+  }
+}
+
+test "a history shows a string settling, in whichever order its strikes arrived" {
+  strikes = [(0h, 0.0), (24h, -4.0), (48h, -6.0), (72h, -6.0), (108h, -5.5)]
+  is_newest_first = each(false, true)
+  with_server(() => {
+    list_piano("A4:1")
+    if is_newest_first { strike_a4(strikes.reversed()) } else { strike_a4(strikes) }
+    expect a4_gains() == [
+      "",
+      "fell=4.00 days=1.0",
+      "fell=2.00 days=1.0",
+      "fell=0.00 days=1.0",
+      "fell=-0.50 days=1.5",
+    ]
+  })
+}
+
+test "a fall takes 12 hours, to the second" {
+  with_server(() => {
+    list_piano("A4:1")
+    strike_a4([(0h, 0.0), (12h - 1s, -1.0), (12h, -2.0), (24h, -3.0)])
+    expect a4_gains() == ["", "", "fell=2.00 days=0.5", "fell=1.00 days=0.5"]
+  })
+}
+
+test "a second strike in one sweep is compared with the day before" {
+  with_server(() => {
+    list_piano("A4:1")
+    strike_a4([(0h, 0.0), (24h, -3.0), (24h + 1m, -3.2), (48h, -5.0)])
+    expect a4_gains() == ["", "fell=3.00 days=1.0", "fell=3.20 days=1.0", "fell=1.80 days=1.0"]
+  })
+}
+
+test "a fall passes over an unusable strike" {
+  with_server(() => {
+    list_piano("A4:1")
+    strike_a4([(0h, 0.0), (48h, -5.0)])
+    expect send("rig", "STRIKE p1 A4.1 {morning(1)}") == "OK unusable"
+    expect a4_gains() == ["", "", "fell=5.00 days=2.0"]
+  })
+}
+
+test "a fall passes over a withdrawn strike" {
+  with_server(() => {
+    list_piano("A4:1")
+    strike_a4([(0h, 0.0), (24h, 100.0), (48h, -2.0)])
+    expect a4_gains() == ["", "fell=-100.00 days=1.0", "fell=102.00 days=1.0"]
+    expect send("tuner", "WITHDRAW p1 A4.1 {morning(1)}") == "OK"
+    expect a4_gains() == ["", "", "fell=2.00 days=2.0"]
+    expect send("tuner", "HISTORY p1 A4.1").lines()[2].ends_with(" withdrawn")
+    expect send("tuner", "WITHDRAW p1 A4.1 {morning(0)}") == "OK"
+    expect a4_gains() == ["", "", ""]
+  })
+}
+
+test "the longest history has a fall on every line but the first" {
+  with_server(() => {
+    list_piano("A4:1")
+    strike_a4(List.filled_by(400, day => (24h * (day - 400), -0.1 * F64(day))))
+    expect a4_gains()[0] == "" and a4_gains()[1..] == List.filled(399, "fell=0.10 days=1.0")
+  })
+}
+
+test "no fall is shown across any of a string's retunings, but those between them are" {
+  // The first is at the very time of a strike, which counts as before it.
+  retunings = each([24h, 80h], [80h, 24h])
+  with_server(() => {
+    list_piano("A4:2")
+    strike_a4([(0h, 0.0), (24h, -8.0), (48h, 0.0), (72h, -4.0), (96h, 0.0), (120h, -1.0)])
+    for time in retunings {
+      expect send("tuner", "RETUNE p1 {morning(0) + time} ALL") == "OK"
+    }
+
+    expect send("tuner", "RETUNE p1 {morning(0) + 100h} A4.2") == "OK"
+    power_loss()
+    start([])
+    sign_in(["after"])
+    expect gains_in(send("after", "HISTORY p1 A4.1"))
+      == ["", "fell=8.00 days=1.0", "", "fell=4.00 days=1.0", "", "fell=1.00 days=1.0"]
+  })
+}
+
+test "when two tuners report at once, a history heeds them both" {
+  with_server(() => {
+    list_piano("A4:1")
+    strike_a4([(0h, 0.0), (24h, -1.0), (48h, -3.0), (72h, -6.0)])
+    sign_in(["client-0", "client-1", "client-2"])
+    requests = ["RETUNE p1 {morning(2)} ALL", "RETUNE p1 {morning(0)} A4.1", "HISTORY p1 A4.1"]
+    replies = simulate(only: [], () => tasks.map_index(3, i => send("client-{i}", requests[i])))
+    expect replies[..2] == ["OK", "OK"] and gains_in(replies[2])[2] == "fell=2.00 days=1.0"
+    expect a4_gains() == ["", "", "fell=2.00 days=1.0", ""]
+  })
+}
+
+test "a history matches a slow model, whatever arrives in whatever order" (seed: u64) {
+  with_server(() => {
+    var rng = random.new(seed), sent = List<Sent>(), retunings = List<Moment>()
+    string = StringId { note: 69, position: 1 }
+    list_piano("A4:1")
+    for _ in 0..30 {
+      at = morning(0) + 6h * rng.below(20)
+      if rng.chance(0.1) {
+        expect send("tuner", "RETUNE p1 {at} ALL") == "OK"
+        retunings.push(at)
+      } else if edit sent.first_where(strike => strike.at == at) is some(strike) {
+        if send("tuner", "WITHDRAW p1 A4.1 {at}") == "OK" { strike.is_withdrawn = true }
+      } else {
+        note = if rng.chance(0.2) { 74 } else { 69 }  // D5 is unusable.
+        request = strike_request("A4.1", at, note, 20.0 * rng.float() - 10.0)
+        sent.push(Sent { string, at, request, reply: send("rig", request) })
+      }
+    }
+
+    expect a4_gains() == sent
+      .sorted_by(strike => strike.at)
+      .map(strike => "{expected_gain(strike, sent, retunings).trim()}")
   })
 }
 

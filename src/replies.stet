@@ -1,4 +1,5 @@
 // The wording of replies. A listing is `OK lines=N`, followed by that many lines.
+import ./history { Entry }
 import ./inspection { Report, Slip }
 import ./intervals { Beat, Interval, Kind }
 import ./keyboard { Note, note_name }
@@ -7,11 +8,16 @@ import ./work { Work }
 
 pub fn strike(note: Note, recorded: Strike) -> Text { "OK {describe_strike(note, recorded)}" }
 
-pub fn history(note: Note, strikes: [(Moment, Strike)]) -> Text {
-  listing(strikes.map(((at, recorded)) => {
-    peaks = recorded.peaks.map(hz => "{hz}").join(",")
-    mark = if recorded.is_withdrawn { " withdrawn" } else { "" }
-    "{at} {describe_strike(note, recorded)} peaks={peaks}{mark}"
+pub fn string_history(note: Note, entries: [Entry]) -> Text {
+  listing(entries.map(entry => {
+    drift = match entry.fall {
+      some(fall) => " fell={fall.cents} days={in_days(entry.at - fall.from)}"
+      none => ""
+    }
+
+    peaks = entry.strike.peaks.map(hz => "{hz}").join(",")
+    mark = if entry.strike.is_withdrawn { " withdrawn" } else { "" }
+    "{entry.at} {describe_strike(note, entry.strike)}{drift} peaks={peaks}{mark}"
   }))
 }
 
@@ -77,8 +83,10 @@ fn describe_slip(slip: Slip) -> Text {
 
   span = slip.span
   "slipping {slip.string} fell={span.fall} neighbors_fell={span.neighbors_fall}"
-    + " days={span.days().to_fixed(1)}"
+    + " days={in_days(span.to - span.from)}"
 }
+
+fn in_days(time: Duration) -> Text { (time.float_seconds() / 86_400.0).to_fixed(1) }
 
 fn describe_interval(interval: Interval) -> Text {
   claim not result.starts_with("slipping")

@@ -1,3 +1,5 @@
+import ./history
+
 const a4 = StringId { note: 69, position: 1 }
 const silence = Strike { peaks: [], measurement: none }
 
@@ -67,6 +69,19 @@ test "what an earlier version forgot stays forgotten, and no more than that" (ho
   state.retunings.put(("p1", a4), Retuning { at: hour(3) })
   for at in hours { state.retune("p1", :whole_piano, hour(at), hour(9)) }
   expect state.retunings_of("p1", a4).forgotten_until == hour(3)
+}
+
+test "no fall is shown where an earlier version may have forgotten a retuning" {
+  var state = State {}
+  state.add_piano("p1", [a4])
+  for day in 0..6 {
+    state.add_strike("p1", a4, hour(24 * day), sounded(), hour(999))
+  }
+
+  state.retunings.put(("p1", a4), Retuning { at: hour(each(24, 30)) })
+  state.retune("p1", :whole_piano, hour(80), hour(999))
+  expect history.entries_of(state, "p1", a4).map(entry => entry.fall is not none)
+    == [false, false, false, true, false, true]
 }
 
 test "a piano doesn't see the strikes of one whose serial begins with its own" {

@@ -8,6 +8,7 @@ import server/rules
 import server/saved_state
 import server/store
 import ./fitting
+import ./history
 import ./inspection
 import ./intervals
 import ./protocol { Request }
@@ -157,8 +158,9 @@ fn respond(request: Request) -> Text {
       replies.beats(predicted)
     }
     :history(serial, string) => {
-      strikes = store.read_state(database.state(), state => state.strikes_of(serial, string))
-      replies.history(string.note, strikes)
+      entries =
+        store.read_state(database.state(), state => history.entries_of(state, serial, string))
+      replies.string_history(string.note, entries)
     }
   }
 }
