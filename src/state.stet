@@ -212,6 +212,24 @@ pub fn State.retune(edit self, serial: Serial, scope: Scope, at: Moment, now: Mo
     }
   }
 
+  // The time is kept for each of those strings too, and so are all that were kept before.
+  claim every piano: Serial {
+    every string: StringId {
+      is_retuned = succeeds
+        and piano == serial
+        and @is_listed(serial, string)
+        and if scope is :strings(named) { named.has(string) }
+      every time: Moment {
+        @may_be_retuned_at(piano, string, time)
+          == ((old self).may_be_retuned_at(piano, string, time) or (is_retuned and time == at))
+      }
+    }
+  }
+
+  claim every key: (Serial, StringId, Moment) {
+    if (old @retuning_times).row(key) is not none { @retuning_times.row(key) is not none }
+  }
+
   claim identical(self, State {
     ..old self,
     retunings: @retunings,
@@ -233,6 +251,20 @@ pub fn State.retune(edit self, serial: Serial, scope: Scope, at: Moment, now: Mo
         is_retuned = piano == serial and retuned[..done].has(other)
         @retuned_at(piano, other) == if is_retuned { later_of(was, at) } else { was }
       }
+    }
+
+    invariant every piano: Serial {
+      every other: StringId {
+        is_retuned = piano == serial and retuned[..done].has(other)
+        every time: Moment {
+          @may_be_retuned_at(piano, other, time)
+            == ((old self).may_be_retuned_at(piano, other, time) or (is_retuned and time == at))
+        }
+      }
+    }
+
+    invariant every key: (Serial, StringId, Moment) {
+      if (old @retuning_times).row(key) is not none { @retuning_times.row(key) is not none }
     }
 
     @record_retuning(serial, string, at)
@@ -260,6 +292,20 @@ pub spec fn State.is_listed(self, serial: Serial, string: StringId) -> Bool {
 
 pub spec fn State.retuned_at(self, serial: Serial, string: StringId) -> Moment? {
   @retunings.row((serial, string))?.at
+}
+
+// A retuning is recorded for that time, or an earlier version may have forgotten one.
+pub spec fn State.may_be_retuned_at(self, serial: Serial, string: StringId, at: Moment) -> Bool {
+  @retuning_times.row((serial, string, at)) is not none
+    or (@retunings.row((serial, string)) is some(latest) and match latest.kept {
+      :latest => at <= latest.at
+      :all_after(time) => at <= time
+      :all => false
+    })
+}
+
+pub spec fn State.strike_at(self, serial: Serial, string: StringId, at: Moment) -> Strike? {
+  @strikes.row((serial, string, at))
 }
 
 // What was heard of a string at that time, unless it's unusable, withdrawn or before a retuning.
@@ -346,11 +392,44 @@ fn State.track_of(self, serial: Serial, string: StringId) -> Track {
 
 // Returns every strike of a string, oldest first.
 pub fn State.strikes_of(self, serial: Serial, string: StringId) -> List<(Moment, Strike)> {
+  claim fails == not @is_listed(serial, string)
+  claim if succeeds {
+    (every (at, strike) in result { identical(@strike_at(serial, string, at), some(strike)) })
+      and (every j in 0..result.size {
+        every i in 0..j { result[i].0 < result[j].0 }
+      })
+      and every at: Moment {
+        if @strike_at(serial, string, at) is not none {
+          any (time, _) in result { time == at }
+        }
+      }
+  }
+
   @check_listed(serial, string)
-  @strikes.all().under((serial, string)).map(row => (row.key().2, row.value()))
+  rows = @strikes.all().under((serial, string)).to_list()
+  prove every (key, strike) in rows {
+    key.0 == serial and key.1 == string and identical(@strikes.row(key), some(strike))
+  }
+
+  prove every j in 0..rows.size {
+    every i in 0..j { rows[i].0.2 < rows[j].0.2 }
+  }
+
+  prove every at: Moment {
+    if @strikes.row((serial, string, at)) is not none {
+      any (key, _) in rows { key.2 == at }
+    }
+  }
+
+  rows.map(((key, strike)) => (key.2, strike))
 }
 
 pub fn State.retunings_of(self, serial: Serial, string: StringId) -> Retunings {
+  claim every at: Moment {
+    @may_be_retuned_at(serial, string, at)
+      == (result.times.has(at) or (result.forgotten_until is some(time) and at <= time))
+  }
+
   Retunings {
     times: @retuning_times.all().under((serial, string)).keys().map(key => key.2),
     forgotten_until: @retunings.get((serial, string))?.forgotten_until(),

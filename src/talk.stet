@@ -122,6 +122,17 @@ fn respond(request: Request) -> Text {
 
   claim if request is :work(_) { saved_state.Database.change never called }
 
+  // The same goes for a history.
+  claim if succeeds and request is :history(serial, string) {
+    any history.entries_of(_, asked, struck) returned entries {
+      asked == serial
+        and struck == string
+        and result == replies.string_history(string.note, entries)
+    }
+  }
+
+  claim if request is :history(..) { saved_state.Database.change never called }
+
   match request {
     :piano(serial, strings) => {
       database.change(rules.no_caller(), (state, _) => state.add_piano(serial, strings))
