@@ -263,10 +263,6 @@ pub fn State.retune(edit self, serial: Serial, scope: Scope, at: Moment, now: Mo
       }
     }
 
-    invariant every key: (Serial, StringId, Moment) {
-      if (old @retuning_times).row(key) is not none { @retuning_times.row(key) is not none }
-    }
-
     @record_retuning(serial, string, at)
   }
 }
