@@ -123,12 +123,24 @@ def sweep_falling_grand(serial):
     assert report[0].startswith("verdict incomplete") and report[1] == "unjudged F#1.1", report
 
 
+def strike_to_the_limit(serial):
+    """Gives a settling string all the strikes and peaks that it can have, and retunes it twice."""
+    rig = Client()
+    assert rig.send(f"PIANO {serial} A0:1") == "OK strings=1"
+    for day in range(400):
+        reply = rig.strike(serial, "A0.1", day, partials(21, -day / 10, stiffness_of(21), 64))
+        assert reply.startswith("OK usable"), reply
+    for day in [299.5, 99.5]:
+        assert rig.send(f"RETUNE {serial} {time_after(day)} ALL") == "OK"
+
+
 def main():
     pianos = {"sound": [], "loose": ["A0.1", "F#3.2", "C8.3"], "unison": ["D5.1", "D5.2", "D5.3"]}
     pianos["patch"] = [string_name(note, at) for note in range(84, 90) for at in positions(note)]
     with running_server(), ThreadPoolExecutor() as pool:
         list(pool.map(sweep_grand, pianos.keys(), pianos.values()))
         sweep_falling_grand("falling")
+        strike_to_the_limit("settling")
 
         # The rig once hit C#4 for C4.1.
         client = Client()
@@ -142,6 +154,11 @@ def main():
             report = Client().listing(f"REPORT {serial}")
             assert report[0].split()[1] == ("failed" if loose else "passed"), report
             assert [line.split()[1] for line in report if line.startswith("slipping")] == loose
+
+        history = Client().listing("HISTORY settling A0.1")
+        gains = [line.split()[7:-1] for line in history]
+        fall = ["fell=0.10", "days=1.0"]
+        assert gains == [[] if day in (0, 100, 300) else fall for day in range(400)], gains
 
         verdicts = pool.map(lambda _: Client().listing("REPORT sound")[0], range(100))
         assert all(verdict.startswith("verdict passed") for verdict in verdicts)
