@@ -50,7 +50,7 @@ A request is one line of words, and its reply begins with `OK` or `ERR`. A listi
 | `REPORT serial` | Lists the verdict, and then everything that keeps the piano from passing. |
 | `WORK serial` | Lists the strings to repair, the strings to move and how far, and the intervals that tuning can't cure. It stores nothing. |
 | `BEATS serial` | Lists every interval, including the smooth ones. |
-| `HISTORY serial string` | Lists a string's strikes, with their peaks and fits. A withdrawn one's line ends in ` withdrawn`. |
+| `HISTORY serial string` | Lists a string's strikes, with their peaks and fits, and how far it fell before each. A withdrawn one's line ends in ` withdrawn`. It stores nothing. |
 
 Notes run from `C0` to `B8`, with sharps and no flats. `F#3.2` is the second string of F#3, and a note has up to four. Times are in RFC 3339. A cent is a hundredth of a semitone.
 
@@ -85,6 +85,17 @@ So **a run of up to six loose notes is found, and a longer one may be taken for 
 | octave | 2:1 | from F4 | 6 |
 
 A string with stiffness B has partials in proportion to n·√(1 + Bn²). A strike is usable if its peaks fit such a series within 200 cents of the note. That takes 6 of the first 10 partials below C3, 4 of the first 6 below C6, and 3 of the first 4 from there up. They also have to outnumber the strays among them.
+
+## Reading a history
+A new string stretches, and then settles, and its history shows whether it's still going down. After the session above, `HISTORY demo A4.1` ends with:
+
+    2027-01-05T08:00:30.000Z usable hz=437.47 cents=-9.99 stiffness=0.00069910 partials=4 strays=2 fell=9.99 days=1.0 peaks=60,437.47,875.85,1100,1316.07,1759.02
+
+`fell` and `days` compare a strike with the string's latest usable one that's at least 12 hours earlier, so a second strike in one sweep is compared with the day before. `fell` is the earlier strike's `cents` less this one's, and is negative if the string rose. `days` is the time between the two. An unusable or withdrawn strike has neither word, and no strike is compared with it. Nor does a strike have them if there's none to measure from.
+
+**A fall includes whatever the whole piano did, so only `REPORT` can call a string slipping.** Here the other strings fell 4.01 cents too.
+
+**No fall is shown across a retuning,** so a string's falls begin again with a strike at least 12 hours after its first usable one since. Falls from before a retuning are still shown, with one exception. Earlier versions of the server kept only a string's latest retuning, so no fall is measured from a strike up to the last one that they recorded.
 
 ## The tuner's round
 After the session above, `WORK demo` gives:
@@ -125,10 +136,11 @@ These are proved too:
 - **A work list's moves cure every rough pair whose interval isn't listed as stuck, and make no other pair rough.** They meet both goals, for every pair of the stored piano. That's by adding the moves to each pair's error, with the same time between its strikes. That a string which is really moved changes its errors by that much is only tested.
 - **No move is needless.** Moving only some of the listed strings, by any amounts, can't meet the goals. So a piano with no rough interval gets no moves, and nor does a string with no pairs. A stuck interval is rough, and no moves that meet the goals could cure it too. Which of two clashing intervals is the stuck one, the order of trust, and that a move is halfway through its range are only tested, against a slow model.
 - **`WORK` stores nothing, and its reply is that list,** for the piano that was asked about. It has a line for each move, and a `repair` line for each string that `REPORT` calls slipping. Its first line, its `stuck` lines and the order of its lines are only tested.
+- **A history's falls are exact, and none spans a recorded retuning.** A history has every stored strike of the string that was asked about, and no others. A fall is the difference in pitch from the latest of them that's at least 12 hours earlier, where both are usable and neither is withdrawn. It's only left out if there's no such strike, or a retuning lies between them, or one that an earlier version forgot may. `RETUNE` keeps its time for each string that it names, and `HISTORY` stores nothing. The wording and order of the lines, including `days` and how the numbers are written, are only tested.
 - **Writes store what was asked for.** A list, a strike, a withdrawal or a retuning only succeeds once it's been made and the store has confirmed it, and a repeat changes nothing. The stored data refuses one exactly when it names an unknown piano, string or strike, conflicts with an earlier one, is dated in the future, is a string's 401st strike or withdraws its newest. That a write which is refused or fails gets `ERR`, and that nothing else that's well formed is refused, are only tested.
-- **No request can change a list, remove a strike or move a retuning back.** A strike only changes by being withdrawn, which can't be undone, and a string's newest never is. Every write is checked for those as well.
+- **No request can change a list, remove a strike or a retuning's time, or move a string's latest retuning back.** A strike only changes by being withdrawn, which can't be undone, and a string's newest never is. Every write is checked for those as well.
 - **A connection can't reach the store until its token is accepted.**
 
 The proofs begin after a line is parsed, and end before the reply's lines are joined and sent. They take each strike's fitted pitch and stiffness, Stet's store and its check of tokens on trust, and say nothing of a request that panics.
 
-The rest is only tested, on simulated pianos and not on a real rig's data. That includes the fit, the discarding of strays, the protocol, `HISTORY`, the wording of `BEATS`, and that confirmed writes survive crashes and power failures. test/factory.py runs whole pianos through the built server, test/tuner.py checks and times its largest work lists, and slow/largest.py times it at its limits.
+The rest is only tested, on simulated pianos and not on a real rig's data. That includes the fit, the discarding of strays, the protocol, the wording of `BEATS`, and that confirmed writes survive crashes and power failures. test/factory.py runs whole pianos through the built server, test/tuner.py checks and times its largest work lists, and slow/largest.py times it at its limits.
