@@ -120,27 +120,39 @@ A pair is two strings of one interval that are both measured, and whose latest s
 No move can be left out, but **the list isn't always the shortest possible.** It keeps the most trusted strings still, in the order that NOTES.md gives, even if moving one of those would spare several others.
 
 ## What's proved
-The spec's three rules are proved from the stored strikes and retunings to the report, whatever its verdict.
+**The proofs take each strike's fit on trust.** Its pitch, its stiffness and whether it's usable are only tested, so a wrong fit can get a sound string blamed. REVIEWS.md has rare cases where strays or hum do that.
 
-1. **No string is listed as slipping if the whole piano moves as one, at up to 10 cents an hour.** Each reading may also be a quarter of a cent out, and between strikes that are over an hour apart, the piano may move any amount. Nor is a string listed if it fell no further than the others, to within 2 cents, or a cent for every 3 minutes between their strikes if that's more. A piano that moves faster while it's being struck can still get a string blamed. That drift doesn't make an interval rough is only tested.
-2. **No fall is measured across a retuning.** `fell` is the difference of two of the string's own stored strikes, at least 12 hours apart, of which the second is its newest. Those, and the neighbors' strikes, all come after their strings' stored retunings. `RETUNE` leaves each string that it names with the later of its two times, and changes no other's.
-3. **A piano can't pass while a string on its list is unmeasured.** It's listed as `unmeasured` exactly when it has no strike since its retuning, or its newest is unusable. Which strikes are usable is only tested.
+Given those fits, the spec's three rules are proved, from the stored strikes and retunings to the report.
 
-These are proved too:
-- **A string that slips alone is found.** A string is listed as `slipping` or `unjudged` exactly when the table above says so, and `neighbors_fell` is the median of its circle's falls, by their nearest strikes. So one that falls too far beside all of its neighbors is listed, if three were struck with it both times. That the line shows its worst span is only tested.
+1. **No string is listed as slipping if the whole piano moves as one, at up to 10 cents an hour.** Each reading may be a quarter of a cent out, and between strikes that are over an hour apart, the piano may move any amount. A piano that moves faster while it's being struck can still get a string blamed. Nor is a string listed if it kept pace with every other, to within 2 cents, or a cent for every 3 minutes between their strikes if that's more. That drift doesn't make an interval rough is only tested.
+2. **No fall is measured across a retuning.** A slipping string's fall is the difference between its newest strike and one at least 12 hours earlier. Both come after its latest retuning, and its neighbors' strikes come after theirs. `RETUNE` changes only the strings that it names, and the retuning with the latest time counts.
+3. **A piano can't pass while a string on its list is unmeasured.** It's listed as `unmeasured` exactly when it has no strike since its retuning, or its newest is unusable.
+
+These are proved of a report too:
+- **A string that slips alone is found.** A string is `slipping` or `unjudged` exactly when "Reading a report" says so, and `neighbors_fell` is the median of its circle's falls. So one that falls too far beside all of its neighbors is listed, if three were struck with it both times. That the line shows its worst span is only tested.
 - **Up to six adjacent notes can't vouch for each other.** A string isn't cleared if it fell over 2 cents further than all of its neighbors outside such a run, and six of those notes were struck with it both times. It's `slipping` if the piano's movement can't explain any of those differences.
-- **No interval is missed.** Every pair of strings that the table of intervals covers is judged. An interval is `rough` exactly when one of its pairs is, and smooth only if all of them are within its tolerance. The table itself, the arithmetic of a beat, and that no interval is needlessly `unchecked` are only tested.
-- **A withdrawn strike counts for nothing.** A report's readings, of a string or of its neighbors, are exactly the usable strikes since their retunings that aren't withdrawn. Withdrawing leaves every string's newest strike and its reading as they were, and so which strings are unmeasured. That it changes no interval is only tested.
+- **No interval is missed.** Every two strings that the table of intervals covers are looked at. An interval is `rough` exactly when one of its pairs is, and smooth only if all of them were compared and are within its tolerance.
+- **A withdrawn strike counts for nothing,** for its own string or as a neighbor's. Withdrawing leaves every string's newest strike as it was, and so doesn't change which strings are unmeasured. That it changes no interval is only tested.
 - **The verdict follows from the lists.** A piano passes exactly when every string holds and every interval is smooth, and fails exactly when something is slipping or rough.
-- **The reply is that report,** for the piano that was asked about. It begins with the verdict, names every string that's slipping, unmeasured or unjudged, and calls no other slipping. The numbers in its lines, and the lines about intervals, are only tested.
-- **A work list's moves cure every rough pair whose interval isn't listed as stuck, and make no other pair rough.** They meet both goals, for every pair of the stored piano. That's by adding the moves to each pair's error, with the same time between its strikes. That a string which is really moved changes its errors by that much is only tested.
-- **No move is needless.** Moving only some of the listed strings, by any amounts, can't meet the goals. So a piano with no rough interval gets no moves, and nor does a string with no pairs. A stuck interval is rough, and no moves that meet the goals could cure it too. Which of two clashing intervals is the stuck one, the order of trust, and that a move is halfway through its range are only tested, against a slow model.
-- **`WORK` stores nothing, and its reply is that list,** for the piano that was asked about. It has a line for each move, and a `repair` line for each string that `REPORT` calls slipping. Its first line, its `stuck` lines and the order of its lines are only tested.
-- **A history's falls are exact, and none spans a recorded retuning.** A history has every stored strike of the string that was asked about, and no others. A fall is the difference in pitch from the latest of them that's at least 12 hours earlier, where both are usable and neither is withdrawn. It's only left out if there's no such strike, or a retuning lies between them, or one that an earlier version forgot may. `RETUNE` keeps its time for each string that it names, and `HISTORY` stores nothing. The wording and order of the lines, including `days` and how the numbers are written, are only tested.
-- **Writes store what was asked for.** A list, a strike, a withdrawal or a retuning only succeeds once it's been made and the store has confirmed it, and a repeat changes nothing. The stored data refuses one exactly when it names an unknown piano, string or strike, conflicts with an earlier one, is dated in the future, is a string's 401st strike or withdraws its newest. That a write which is refused or fails gets `ERR`, and that nothing else that's well formed is refused, are only tested.
-- **No request can change a list, remove a strike or a retuning's time, or move a string's latest retuning back.** A strike only changes by being withdrawn, which can't be undone, and a string's newest never is. Every write is checked for those as well.
+- **The reply is that report,** for the piano that was asked about. It begins with the verdict, names every string that's slipping, unmeasured or unjudged, and calls no other slipping.
+
+Of a work list:
+- **Its moves cure every rough pair whose interval isn't stuck, and make no other pair rough.** They meet both goals in "The tuner's round". That's on paper, by adding the moves to each pair's error. That really moving a string changes its errors by that much is only tested.
+- **No move is needless.** Moving only some of the listed strings, by any amounts, can't meet the goals. So a piano with no rough interval gets no moves, and nor does a string with no pairs. A stuck interval is rough, and no moves that meet the goals could cure it too. Which of two clashing intervals is stuck, the order of trust, and that a move is halfway through its range are only tested.
+- **`WORK` stores nothing, and its reply is that list,** for the piano that was asked about. It has a line for each move, and a `repair` line for each string that `REPORT` calls slipping.
+
+Of a history:
+- **Its falls are worked out exactly, and none spans a recorded retuning.** They come from the stored strikes of the string that was asked about, as "Reading a history" says, and none is left out for another reason. That the reply's lines show those strikes and falls is only tested.
+- **`HISTORY` stores nothing.**
+
+Of the stored data:
+- **Writes store what was asked for.** A list, a strike, a withdrawal or a retuning only succeeds once the store has confirmed it, and a repeat changes nothing. The store refuses one exactly when it names an unknown piano, string or strike, conflicts with an earlier one, is dated over 5 minutes ahead, is a string's 401st strike or withdraws its newest. That a refused or failed write gets `ERR`, and that no other good request is refused, are only tested.
+- **No request can change a list, remove a strike or a retuning, or move a string's latest retuning back.** A strike only changes by being withdrawn, which can't be undone, and a string's newest never is.
 - **A connection can't reach the store until its token is accepted.**
 
-The proofs begin after a line is parsed, and end before the reply's lines are joined and sent. They take each strike's fitted pitch and stiffness, Stet's store and its check of tokens on trust, and say nothing of a request that panics.
+The proofs trust Stet's store and its check of tokens, and say nothing of a request that panics. The rest is only tested, on simulated pianos and not on a real rig's data. That includes:
+- **How beats are worked out:** the table of intervals, the arithmetic, and that two measured strings are always compared if they were struck within an hour. Reports and work lists both rest on that.
+- **Reading requests and writing replies,** beyond what's said above. That covers the order of the lines, their numbers (except a move's), every line about an interval, and the whole reply to `STRIKE`, `BEATS` or `HISTORY`.
+- **That confirmed writes survive** crashes and power failures.
 
-The rest is only tested, on simulated pianos and not on a real rig's data. That includes the fit, the discarding of strays, the protocol, the wording of `BEATS`, and that confirmed writes survive crashes and power failures. test/factory.py runs whole pianos through the built server, test/tuner.py checks and times its largest work lists, and slow/largest.py times it at its limits.
+test/factory.py runs whole pianos through the built server, test/tuner.py checks and times its largest work lists, and slow/largest.py times it at its limits.
