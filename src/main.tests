@@ -77,6 +77,42 @@ test "strikes are fitted, and are kept once each in the order of their times" {
   })
 }
 
+// Expects that reply to a strike of a new piano's only string.
+fn expect_reply(note: Str, peaks: Str, reply: Str) {
+  with_server(() => {
+    list_piano("{note}:1")
+    expect send("rig", "STRIKE p1 {note}.1 {morning(0)} {peaks}") == reply
+    expect send("tuner", "REPORT p1").contains("\nunmeasured {note}.1") == (reply == "OK unusable")
+  })
+}
+
+const patchy_hum = "119.96 239.89 479.85 599.68 719.85 959.74"
+
+test "hum that lacks a harmonic is unusable" {
+  (note, peaks) = each(
+    ("B3", patchy_hum),
+    ("G3", "99.98 199.95 399.95 499.9 599.95 800.02"),
+    ("C#3", "49.99 99.98 150.00 249.99 300.01 399.98 450.00 499.97 600.06"),
+  )
+  expect_reply(note, peaks, "OK unusable")
+}
+
+test "a string is measured beside such hum" {
+  expect_reply(
+    "B3",
+    "246.94 494.10 741.69 989.92 1239.02 1489.18 {patchy_hum}",
+    "OK usable hz=246.94 cents=0.00 stiffness=0.00029144 partials=6 strays=6",
+  )
+}
+
+test "a string is measured at such hum's pitch" {
+  expect_reply(
+    "B3",
+    "240.00 480.21 720.84 962.10 1204.19 1447.32 1691.70 1937.54",
+    "OK usable hz=240.00 cents=-49.36 stiffness=0.00029131 partials=8 strays=0",
+  )
+}
+
 test "a bad strike is refused, and isn't recorded" {
   with_server(() => {
     sign_in(["rig"])
