@@ -143,6 +143,32 @@ test "no hum is usable, whatever the mains, the note and the rig's errors" {
   }
 }
 
+test "no hum is usable at any of its harmonics, whichever others are missing" {
+  base = each(50.0, 60.0, 100.0, 120.0)
+  step = each(2, 3, 4, 5)
+  var rng = random.new(7)
+  for _ in 0..1_000 {
+    hum = workshop.hum(base * (0.996 + 0.008 * rng.float()), 6 * step)
+    share = rng.float()
+    var heard = hum.filter(_ => rng.chance(share))
+
+    // With none of the harmonics in between, it can't be told from a limp string.
+    heard.push_unique(hum[step * rng.below(4) + rng.below(step - 1)])
+    nearest = cents_between(440.0, hum[step - 1]) / 100.0 + 69.5
+    note = Note(nearest.to_int_clamped(12, 119) + rng.between(-1, 1))
+    expect measure(note, as_heard(heard, 0.6 * rng.float(), edit rng)) is none
+  }
+}
+
+test "a clean strike is measured within a semitone, with as few partials as will do" {
+  note = Note(each(48..109))
+  stiffness = 0.5 * workshop.stiffness_of(note)
+  for cents in -100..=100 {
+    heard = workshop.partials(note, F64(cents), stiffness, register_of(note).needed)
+    expect_tone(measure(note, heard), F64(cents), stiffness, 0.01, 0.001)
+  }
+}
+
 test "a string that has drifted to the very pitch of the mains is still measured" {
   (note, cents) = each((31, 35.0), (35, -49.4), (43, 35.0), (47, -49.4))
   found = measure(note, workshop.peaks(note, cents))
