@@ -109,7 +109,8 @@ fn grow_fit(note: Note, seed: Line, peaks: [Hertz]) -> Fit? {
   }
 
   fit = Fit { curve, partials }
-  if fit.low_partials(note).size < register_of(note).needed or fit.is_hum() { none } else { fit }
+  if fit.low_partials(note).size < register_of(note).needed { return none }
+  if fit.is_hum(peaks) { none } else { fit }
 }
 
 // For a stiff string, (hz / n)^2 is a straight line in n^2.
@@ -163,9 +164,11 @@ fn Curve.error_cents(self, partial: Partial) -> F64 {
   cents_between(@hz(partial.number), partial.hz)
 }
 
+fn Fit.last_number(self) -> Int { @partials[@partials.size - 1].number }
+
 // Each hole in a series counts against it, since a chance run of strays usually has some.
 fn Fit.support(self) -> Int {
-  extent = @partials[@partials.size - 1].number - @partials[0].number + 1
+  extent = @last_number() - @partials[0].number + 1
   holes = extent - @partials.size
   @partials.size - holes
 }
@@ -178,15 +181,39 @@ fn Fit.low_partials(self, note: Note) -> List<Partial> {
   @partials.filter(partial => partial.number <= register_of(note).window)
 }
 
+// How many cents each partial is above its own multiple of that frequency.
+fn Fit.offsets_from(self, hz: F64) -> List<F64> {
+  @partials.map(partial => cents_between(hz * F64(partial.number), partial.hz))
+}
+
+fn are_within(offsets: [F64], spread: F64) -> Bool {
+  offsets.all(one => offsets.all(other => one - other <= spread))
+}
+
 // A rig's errors can lend hum as much stiffness as a long bass string has, so it's known by its
 // frequencies instead.
-fn Fit.is_hum(self) -> Bool {
+fn Fit.is_hum(self, peaks: [Hertz]) -> Bool {
   hum_bases.any(base => {
-    offsets = @partials.map(partial => cents_between(base * F64(partial.number), partial.hz))
-    offsets.all(
-      one => one.abs() <= mains_cents and offsets.all(other => one - other <= hum_spread_cents)
-    )
+    step = (@curve.first_hz / base).round()
+    if step == 0.0 { return false }
+    offsets = @offsets_from(step * base)
+    if not could_be_hum(offsets) { return false }
+    if step == 1.0 { return true }
+
+    // Every second or third harmonic, and so on, makes a series too. But so could a string that's
+    // in tune, so it takes one of the harmonics in between to show that this is hum.
+    reach = @curve.hz(@last_number() + longest_gap + 1)
+    peaks.any(hz => {
+      harmonic = (hz / base).round()
+      hz < reach
+        and harmonic % step != 0.0
+        and could_be_hum(copy offsets + [cents_between(harmonic * base, hz)])
+    })
   })
+}
+
+fn could_be_hum(offsets: [F64]) -> Bool {
+  offsets.all(offset => offset.abs() <= mains_cents) and are_within(offsets, hum_spread_cents)
 }
 
 // A string also sounds at the sums of its partials. Those phantoms make a limper series that shares
