@@ -113,6 +113,27 @@ test "a string is measured at such hum's pitch" {
   )
 }
 
+const e4_peaks = "329.66 659.77 990.78 1323.12 1657.25 1993.59 2332.59 2674.67"
+const e5_peaks = "660.18 1323.04 1991.26 2667.47 3354.24"
+const e5_fit = "usable hz=660.18 cents=2.42 stiffness=0.00135953 partials=5"
+
+test "the key an octave below is unusable, even without one of its odd partials" {
+  missing = each("none", "990.78 ", "1657.25 ", "2332.59 ")
+  expect_reply("E5", e4_peaks.replace(missing, ""), "OK unusable")
+}
+
+test "that key is still measured as itself" {
+  expect_reply(
+    "E4",
+    e4_peaks.replace("990.78 ", ""),
+    "OK usable hz=329.66 cents=0.18 stiffness=0.00045341 partials=7 strays=0",
+  )
+}
+
+test "one stray doesn't make an octave below" {
+  expect_reply("E5", "{e5_peaks} {each("329.66", "990.78")}", "OK {e5_fit} strays=1")
+}
+
 test "a bad strike is refused, and isn't recorded" {
   with_server(() => {
     sign_in(["rig"])
