@@ -180,6 +180,18 @@ test "a note an octave or a fifth away isn't taken for this one" {
   expect measure(note, workshop.peaks(note + each(-12, -7, 7, 12), 0.0)) is none
 }
 
+test "no lower key is taken for this one, whichever two of its partials are missing" {
+  semitones = each(5, 7, 12, 19, 24)
+  var rng = random.new(8)
+  for _ in 0..2_000 {
+    key = rng.between(21, min(96, 108 - semitones))
+    stiffness = workshop.stiffness_of(key) * (0.5 + rng.float())
+    var heard = workshop.partials(key, 120.0 * rng.float() - 60.0, stiffness, rng.between(7, 16))
+    for _ in 0..rng.between(0, 2) { _ = heard.remove(rng.below(heard.size)) }
+    expect measure(Note(key + semitones), as_heard(heard, 0.15, edit rng)) is none
+  }
+}
+
 test "noise is taken for a string less than once in a hundred strikes" {
   note = Note(each(24, 45, 60, 80, 88, 104))
   count = each(8, 20, 64)
