@@ -69,7 +69,7 @@ pub fn measure(note: Note, peaks: [Hertz]) -> Measurement? {
   // A proposal can win by bending to reach a stray far above the real partials. Starting again from
   // the line that most of its partials agree on lets go of that one.
   best = try grow_fit(note, lines.repeated_median(points_of(winner.partials)), distinct_peaks)
-  if best.is_crowded(note, distinct_peaks) or best.is_octave_below(note, distinct_peaks) {
+  if best.is_crowded(note, distinct_peaks) or best.is_lower_key(note, distinct_peaks) {
     return none
   }
 
@@ -261,12 +261,15 @@ fn Fit.is_crowded(self, note: Note, peaks: [Hertz]) -> Bool {
   strays >= low.size
 }
 
-// The even partials of the note an octave below look just like this note's. Its odd ones give it
-// away, by falling in most of the gaps.
-fn Fit.is_octave_below(self, note: Note, peaks: [Hertz]) -> Bool {
-  stiffness = @curve.stiffness / 4.0
-  below = Curve { first_hz: @curve.first_hz / overtones.partial_ratio(2, stiffness), stiffness }
-  heard = below.find_partials(note, peaks).filter(partial => partial.number > 1)
-  odd = heard.count(partial => partial.number % 2 == 1)
-  2 * odd > heard.size - odd
+// Every second partial of the key an octave below looks just like this note's series, and so does
+// every third of the key a twelfth below. The others give it away, by filling half of the gaps.
+fn Fit.is_lower_key(self, note: Note, peaks: [Hertz]) -> Bool {
+  [2, 3].any(step => {
+    stiffness = @curve.stiffness / F64(step * step)
+    first_hz = @curve.first_hz / overtones.partial_ratio(step, stiffness)
+    heard = Curve { first_hz, stiffness }.find_partials(note, peaks)
+    others = heard.count(partial => partial.number % step != 0)
+    gaps = (step - 1) * (heard.size - others)
+    others >= max(step, gaps / 2)
+  })
 }
