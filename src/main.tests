@@ -134,6 +134,23 @@ test "one stray doesn't make an octave below" {
   expect_reply("E5", "{e5_peaks} {each("329.66", "990.78")}", "OK {e5_fit} strays=1")
 }
 
+test "a microphone's distortion isn't measured in a treble string's place" {
+  (note, peaks, reply) = each(
+    (
+      "C7",
+      "2109.41 4273.04 6541.38 4219.02 6328.73",
+      "OK usable hz=2109.49 cents=13.58 stiffness=0.00863194 partials=3 strays=2",
+    ),
+    (
+      "G6",
+      "1567.49 3156.95 4786.66 3134.90 4703.50",
+      "OK usable hz=1567.66 cents=-0.36 stiffness=0.00452478 partials=3 strays=2",
+    ),
+    ("C7", "2109.41 4219.02 6328.73", "OK unusable"),
+  )
+  expect_reply(note, peaks, reply)
+}
+
 test "a bad strike is refused, and isn't recorded" {
   with_server(() => {
     sign_in(["rig"])
