@@ -69,6 +69,20 @@ test "a string's own partials are predicted, whichever phantoms are heard beside
   }
 }
 
+test "distortion changes nothing in the treble, even if too little else is heard" {
+  count = each(1, 2, 3, 4)
+  var rng = random.new(9)
+  for _ in 0..1_000 {
+    note = Note(rng.between(84, 108))
+    stiffness = workshop.stiffness_of(note) * (0.5 + rng.float())
+    series = workshop.partials(note, 60.0 * rng.float() - 30.0, stiffness, count)
+    error = 0.4 * rng.float()
+    real = as_heard(series, error, edit rng)
+    multiples = as_heard(workshop.hum(series[0], rng.between(2, 4))[1..], error, edit rng)
+    expect measure(note, real + multiples) == measure(note, real)
+  }
+}
+
 type Key = Int where 21 <= it <= 108
 
 test "strays, repeats and the order of the peaks change nothing" (key: Key, seed: u64) {
