@@ -21,6 +21,8 @@ const hum_bases: List<F64> = [50.0, 60.0, 100.0, 120.0]  // Transformers hum at 
 const mains_cents = 10.0  // How far the mains may seem to be from its proper frequency.
 const hum_spread_cents = 4.0  // How much a rig's errors may seem to stretch a hum.
 
+const least_treble_stretch_cents = 3.0  // A usual C6 has stretched by 20 at its third partial.
+
 pub type Hertz = F64 where 1.0 <= it <= 100_000.0
 
 pub data Measurement { tone: Tone, partials: Size }
@@ -99,7 +101,7 @@ fn possible_low_partials(note: Note, peaks: [Hertz]) -> List<Partial> {
 }
 
 // Each round fits the partials found so far, which predicts the others well enough to find more.
-// Returns none unless that ends with enough low partials, which aren't hum.
+// Returns none unless that ends with enough low partials, which aren't hum or distortion.
 fn grow_fit(note: Note, seed: Line, peaks: [Hertz]) -> Fit? {
   var curve = try curve_of(note, seed), partials = List<Partial>()
   for _ in 0..refinements {
@@ -110,7 +112,7 @@ fn grow_fit(note: Note, seed: Line, peaks: [Hertz]) -> Fit? {
 
   fit = Fit { curve, partials }
   if fit.low_partials(note).size < register_of(note).needed { return none }
-  if fit.is_hum(peaks) { none } else { fit }
+  if fit.is_hum(peaks) or fit.is_distortion(note) { none } else { fit }
 }
 
 // For a stiff string, (hz / n)^2 is a straight line in n^2.
@@ -214,6 +216,12 @@ fn Fit.is_hum(self, peaks: [Hertz]) -> Bool {
 
 fn could_be_hum(offsets: [F64]) -> Bool {
   offsets.all(offset => offset.abs() <= mains_cents) and are_within(offsets, hum_spread_cents)
+}
+
+// A microphone adds peaks at whole multiples of a loud one. No treble string is that limp.
+fn Fit.is_distortion(self, note: Note) -> Bool {
+  register_of(note) is :treble
+    and are_within(@offsets_from(@curve.first_hz), least_treble_stretch_cents)
 }
 
 // A string also sounds at the sums of its partials. Those phantoms make a limper series that shares
