@@ -151,6 +151,18 @@ test "a microphone's distortion isn't measured in a treble string's place" {
   expect_reply(note, peaks, reply)
 }
 
+test "the sums of the first partial and each other aren't measured in the string's place" {
+  (note, peaks, fit) = each(
+    ("E5", "{e5_peaks} 1983.22 2651.44 3327.65 4014.42", e5_fit),
+    (
+      "C#5",
+      "559.13 1120.15 1685.19 2256.87 2835.79 1679.42 2244.60 2815.94 3395.29",
+      "usable hz=559.09 cents=14.68 stiffness=0.00121554 partials=5",
+    ),
+  )
+  expect_reply(note, peaks, "OK {fit} strays=4")
+}
+
 test "a bad strike is refused, and isn't recorded" {
   with_server(() => {
     sign_in(["rig"])
