@@ -69,6 +69,45 @@ test "a string's own partials are predicted, whichever phantoms are heard beside
   }
 }
 
+type Phantoms = with_first | with_second | adjacent | multiples | all_of_those
+
+fn Phantoms.of(self, series: [Hertz]) -> List<Hertz> {
+  match self {
+    :with_first => workshop.sums_with(series, 1)
+    :with_second => workshop.sums_with(series, 2)
+    :adjacent => workshop.phantoms(series, 2, series.size + 2)
+    :multiples => copy workshop.hum(series[0], series.size + 1)[1..]
+    :all_of_those => Phantoms.all[..4].flat_map(kind => kind.of(series)).sorted_by(hz => hz)
+  }
+}
+
+// Draws a string, and returns that many of its partials and those phantoms that are clearly apart.
+fn draw_with_phantoms(
+  note: Note,
+  count: Size,
+  kind: Phantoms,
+  edit rng: random.Rng,
+) -> (List<Hertz>, List<Hertz>) {
+  stiffness = workshop.stiffness_of(note) * (0.6 + 0.8 * rng.float())
+  series = workshop.partials(note, 60.0 * rng.float() - 30.0, stiffness, 2 * count)
+  var phantoms = kind.of(series[..count])
+    .filter(phantom => series.all(hz => cents_between(hz, phantom).abs() > 4.5))
+  phantoms.dedup()
+  (as_heard(series[..count], 0.15, edit rng), as_heard(phantoms, 0.15, edit rng))
+}
+
+test "phantoms of any kind change nothing, if they're clearly apart from the partials" {
+  kind = each(Phantoms.all)
+  var rng = random.new(10)
+  for _ in 0..500 {
+    note = Note(rng.between(48, 83))
+    (real, phantoms) = draw_with_phantoms(note, rng.between(4, 8), kind, edit rng)
+    if phantoms.size < 2 { continue }
+    rattle = Hertz(real[0] * 1.3)
+    expect measure(note, real + phantoms + [rattle]) == measure(note, real)
+  }
+}
+
 test "distortion changes nothing in the treble, even if too little else is heard" {
   count = each(1, 2, 3, 4)
   var rng = random.new(9)

@@ -34,6 +34,11 @@ pub fn phantoms(series: [Hertz], first: Int, last: Int) -> List<Hertz> {
   })
 }
 
+// The sums of one partial and each of those from it up.
+pub fn sums_with(series: [Hertz], number: Int) -> List<Hertz> {
+  series[number - 1..].map(hz => Hertz(series[number - 1] + hz))
+}
+
 pub fn hum(base_hz: F64, count: Size) -> List<Hertz> {
   List.filled_by(count, index => Hertz(base_hz * F64(index + 1)))
 }
