@@ -62,8 +62,11 @@ pub fn measure(note: Note, peaks: [Hertz]) -> Measurement? {
     }
   }
 
-  leader = try fullest(fits)
-  winner = fullest(fits.filter(fit => leader.is_phantom_of(note, fit))) else leader
+  // A series that mixes partials with phantoms can stand between the fullest and the string's own.
+  var winner = try fullest(fits)
+  for _ in 0..refinements {
+    winner = fullest(fits.filter(fit => winner.is_phantom_of(note, fit))) else break
+  }
 
   // If strays crowd out the fullest series, a thinner one among them mustn't take its place.
   if winner.is_crowded(note, distinct_peaks) { return none }
@@ -231,18 +234,29 @@ fn Fit.is_phantom_of(self, note: Note, source: Fit) -> Bool {
   close = source.partials.count(partial => source.curve.error_cents(partial).abs() <= close_cents)
   if 2 * close <= source.partials.size { return false }
 
-  distances = @partials
-    .filter(partial => source.curve.error_cents(partial).abs() > register_of(note).tolerance_cents)
-    .filter_map(partial => some(cents_between(try source.phantom_hz(partial.number), partial.hz)))
-  phantoms = distances.count(cents => cents.abs() <= phantom_cents)
-  phantoms >= 2 and 2 * phantoms > distances.size
+  // Phantoms branch off from their source, which a flatter string of the same key doesn't.
+  lowest = @partials[0]
+  if not source.partials.has(lowest) and not source.has_phantom(lowest) { return false }
+
+  tolerance = register_of(note).tolerance_cents
+  apart = @partials.filter(partial => source.curve.error_cents(partial).abs() > tolerance)
+  phantoms = apart.count(partial => source.has_phantom(partial))
+  phantoms >= 2 and 2 * phantoms > apart.size
 }
 
-// The phantom beside a partial is the sum of two equal or adjacent ones, if those were heard.
-fn Fit.phantom_hz(self, number: Int) -> F64? {
-  low = try @partials.first_where(partial => partial.number == number / 2)
-  high = try @partials.first_where(partial => partial.number == number - low.number)
-  low.hz + high.hz
+// Whether a peak is the sum of two partials whose numbers add up to its own, or is that multiple of
+// the first.
+fn Fit.has_phantom(self, peak: Partial) -> Bool {
+  var sums = @partials
+    .filter(partial => 1 <= peak.number - partial.number <= @last_number())
+    .map(partial => partial.hz + @hz(peak.number - partial.number))
+  if peak.number > 1 { sums.push(@hz(1) * F64(peak.number)) }
+  sums.any(hz => cents_between(hz, peak.hz).abs() <= phantom_cents)
+}
+
+// Where a partial was heard, or else where it should be.
+fn Fit.hz(self, number: Int) -> F64 {
+  @partials.first_where(partial => partial.number == number)?.hz else @curve.hz(number)
 }
 
 // Whether the other is a second string, which could as well be the one that was struck.
@@ -262,11 +276,19 @@ fn Fit.is_rivaled_by(self, note: Note, other: Fit) -> Bool {
 }
 
 // Dense noise has a peak near any prediction, so the low partials also have to outnumber the strays
-// that lie among them.
+// that lie among them. Their own phantoms aren't noise, if those are too far off to pass for them.
 fn Fit.is_crowded(self, note: Note, peaks: [Hertz]) -> Bool {
   low = @low_partials(note)
-  strays = peaks.count(hz => low[0].hz <= hz <= low[low.size - 1].hz) - low.size
-  strays >= low.size
+  among = peaks.filter(hz => low[0].hz <= hz <= low[low.size - 1].hz)
+  phantoms = among.count(hz => @has_clear_phantom(note, hz))
+  among.size - low.size - phantoms >= low.size
+}
+
+fn Fit.has_clear_phantom(self, note: Note, hz: F64) -> Bool {
+  register = register_of(note)
+  readings = List.filled_by(register.window, index => Partial { number: index + 1, hz })
+  readings.all(peak => cents_between(@hz(peak.number), hz).abs() > register.tolerance_cents)
+    and readings.any(peak => @has_phantom(peak))
 }
 
 // Every second partial of the key an octave below looks just like this note's series, and so does
