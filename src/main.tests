@@ -163,6 +163,10 @@ test "the sums of the first partial and each other aren't measured in the string
   expect_reply(note, peaks, "OK {fit} strays=4")
 }
 
+test "those sums don't make up for a string's missing partials" {
+  expect_reply("E5", "660.18 1323.04 1991.26 1983.22 2651.44", "OK unusable")
+}
+
 test "a bad strike is refused, and isn't recorded" {
   with_server(() => {
     sign_in(["rig"])
