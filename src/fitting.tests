@@ -108,6 +108,20 @@ test "phantoms of any kind change nothing, if they're clearly apart from the par
   }
 }
 
+test "nor do sums make a strike usable that has too few partials" {
+  kind = each(Phantoms.with_first, :adjacent)
+  var rng = random.new(11)
+  for _ in 0..1_000 {
+    note = Note(rng.between(48, 108))
+    (real, phantoms) = draw_with_phantoms(note, register_of(note).needed - 1, kind, edit rng)
+
+    // If the sums only carry on above the partials, the two can make one limp string's clean
+    // strike.
+    if phantoms.size < 2 or phantoms[0] > real[real.size - 1] { continue }
+    expect measure(note, real + phantoms) is none
+  }
+}
+
 test "distortion changes nothing in the treble, even if too little else is heard" {
   count = each(1, 2, 3, 4)
   var rng = random.new(9)
