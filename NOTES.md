@@ -48,7 +48,7 @@
 - A strike is unusable if its stiffness is under 0.00001. The most stiffness allowed is 0.002 below C3, 0.01 below C6 and 0.05 from there up.
 - A series is hum, and is discarded, if it's within 10 cents of the multiples of 50, 60, 100 or 120 Hz and stretches by no more than 4 cents. So a string that has drifted to one of those pitches needs more partials than usual. Every second or third of those multiples, and so on, is hum too, if one of the multiples in between is heard.
 - From C6 up, a series that's within 3 cents of whole multiples, from its flattest partial to its sharpest, is a microphone's distortion, and is discarded.
-- A phantom is within a cent of the sum of any two of a string's partials, or of a multiple of its first. If a series is mostly another's phantoms, the other is measured. That takes two phantoms that are too far from its partials to pass for them. Such phantoms are counted as strays in a reply, but don't crowd the partials out.
+- A phantom is within a cent of the sum of any two of a string's partials, or of a multiple of its first. If a series is mostly another's phantoms, the other is measured, or the strike is unusable if the other has too few partials. That takes two phantoms that are too far from its partials to pass for them. Such phantoms are counted as strays in a reply, but don't crowd the partials out.
 - A strike is unusable if it has enough partials of two strings that are over a cent apart, unless one stands out. Of two keys, that's one that has more partials and is nearer the note. Of two strings of one key, it's one that has twice as many.
 - A strike keeps the fit that it got on arrival, even if a later version of the server would fit it differently.
 - The rig is trusted to name the string that it struck, and whoever withdraws a strike is trusted that it was wrong. The next key's sound, if it's heard alone, is taken for a string that's a semitone out.

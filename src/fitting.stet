@@ -63,18 +63,18 @@ pub fn measure(note: Note, peaks: [Hertz]) -> Measurement? {
   }
 
   // A series that mixes partials with phantoms can stand between the fullest and the string's own.
-  var winner = try fullest(fits)
+  var winner = try fullest(fits.filter(fit => fit.has_enough(note)))
   for _ in 0..refinements {
     winner = fullest(fits.filter(fit => winner.is_phantom_of(note, fit))) else break
   }
 
-  // If strays crowd out the fullest series, a thinner one among them mustn't take its place.
-  if winner.is_crowded(note, distinct_peaks) { return none }
+  // If the string's own series is too short, or strays crowd it out, no other may take its place.
+  if not winner.stands_out(note, distinct_peaks) { return none }
 
   // A proposal can win by bending to reach a stray far above the real partials. Starting again from
   // the line that most of its partials agree on lets go of that one.
   best = try grow_fit(note, lines.repeated_median(points_of(winner.partials)), distinct_peaks)
-  if best.is_crowded(note, distinct_peaks) or best.is_lower_key(note, distinct_peaks) {
+  if not best.stands_out(note, distinct_peaks) or best.is_lower_key(note, distinct_peaks) {
     return none
   }
 
@@ -104,7 +104,7 @@ fn possible_low_partials(note: Note, peaks: [Hertz]) -> List<Partial> {
 }
 
 // Each round fits the partials found so far, which predicts the others well enough to find more.
-// Returns none unless that ends with enough low partials, which aren't hum or distortion.
+// Returns none if that ends with hum or distortion.
 fn grow_fit(note: Note, seed: Line, peaks: [Hertz]) -> Fit? {
   var curve = try curve_of(note, seed), partials = List<Partial>()
   for _ in 0..refinements {
@@ -114,7 +114,6 @@ fn grow_fit(note: Note, seed: Line, peaks: [Hertz]) -> Fit? {
   }
 
   fit = Fit { curve, partials }
-  if fit.low_partials(note).size < register_of(note).needed { return none }
   if fit.is_hum(peaks) or fit.is_distortion(note) { none } else { fit }
 }
 
@@ -186,6 +185,8 @@ fn Fit.low_partials(self, note: Note) -> List<Partial> {
   @partials.filter(partial => partial.number <= register_of(note).window)
 }
 
+fn Fit.has_enough(self, note: Note) -> Bool { @low_partials(note).size >= register_of(note).needed }
+
 // How many cents each partial is above its own multiple of that frequency.
 fn Fit.offsets_from(self, hz: F64) -> List<F64> {
   @partials.map(partial => cents_between(hz * F64(partial.number), partial.hz))
@@ -230,27 +231,41 @@ fn Fit.is_distortion(self, note: Note) -> Bool {
 // A string also sounds at the sums of its partials. Those phantoms make a limper series that shares
 // its lowest partials, and can be the fuller of the two.
 fn Fit.is_phantom_of(self, note: Note, source: Fit) -> Bool {
+  // A few of this series' own partials can look stiffer than the whole, by the rig's errors.
+  is_part = source.partials.all(partial => @partials.has(partial))
+  if is_part and not source.has_enough(note) { return false }
+
   // A series that bends to reach a stray looks stiffer too, but it passes few of its peaks closely.
   close = source.partials.count(partial => source.curve.error_cents(partial).abs() <= close_cents)
   if 2 * close <= source.partials.size { return false }
 
   // Phantoms branch off from their source, which a flatter string of the same key doesn't.
   lowest = @partials[0]
-  if not source.partials.has(lowest) and not source.has_phantom(lowest) { return false }
+  if not source.partials.has(lowest) and not source.has_phantom(note, lowest) { return false }
 
   tolerance = register_of(note).tolerance_cents
   apart = @partials.filter(partial => source.curve.error_cents(partial).abs() > tolerance)
-  phantoms = apart.count(partial => source.has_phantom(partial))
+  phantoms = apart.count(partial => source.has_phantom(note, partial))
   phantoms >= 2 and 2 * phantoms > apart.size
 }
 
 // Whether a peak is the sum of two partials whose numbers add up to its own, or is that multiple of
 // the first.
-fn Fit.has_phantom(self, peak: Partial) -> Bool {
-  var sums = @partials
-    .filter(partial => 1 <= peak.number - partial.number <= @last_number())
-    .map(partial => partial.hz + @hz(peak.number - partial.number))
-  if peak.number > 1 { sums.push(@hz(1) * F64(peak.number)) }
+fn Fit.has_phantom(self, note: Note, peak: Partial) -> Bool {
+  // One stray can make a short series, so that only answers for the sums of what was heard.
+  is_full = @has_enough(note)
+  var sums = @partials.filter_map(partial => {
+    number = peak.number - partial.number
+    is_known = if is_full {
+      1 <= number <= @last_number()
+    } else {
+      @partials.any(other => other.number == number)
+    }
+
+    if is_known { partial.hz + @hz(number) } else { none }
+  })
+
+  if is_full and peak.number > 1 { sums.push(@hz(1) * F64(peak.number)) }
   sums.any(hz => cents_between(hz, peak.hz).abs() <= phantom_cents)
 }
 
@@ -277,18 +292,20 @@ fn Fit.is_rivaled_by(self, note: Note, other: Fit) -> Bool {
 
 // Dense noise has a peak near any prediction, so the low partials also have to outnumber the strays
 // that lie among them. Their own phantoms aren't noise, if those are too far off to pass for them.
-fn Fit.is_crowded(self, note: Note, peaks: [Hertz]) -> Bool {
+fn Fit.stands_out(self, note: Note, peaks: [Hertz]) -> Bool {
+  if not @has_enough(note) { return false }
+
   low = @low_partials(note)
   among = peaks.filter(hz => low[0].hz <= hz <= low[low.size - 1].hz)
   phantoms = among.count(hz => @has_clear_phantom(note, hz))
-  among.size - low.size - phantoms >= low.size
+  low.size > among.size - low.size - phantoms
 }
 
 fn Fit.has_clear_phantom(self, note: Note, hz: F64) -> Bool {
   register = register_of(note)
   readings = List.filled_by(register.window, index => Partial { number: index + 1, hz })
   readings.all(peak => cents_between(@hz(peak.number), hz).abs() > register.tolerance_cents)
-    and readings.any(peak => @has_phantom(peak))
+    and readings.any(peak => @has_phantom(note, peak))
 }
 
 // Every second partial of the key an octave below looks just like this note's series, and so does
