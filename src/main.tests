@@ -2,9 +2,13 @@
 // 2027-03-01T09:00:00Z.
 import random
 import tasks
-import server/scenarios { checkpoint, power_loss, send_sigterm, start, write_bytes }
+import server/rules
+import server/scenarios { checkpoint, move_clock, power_loss, send_sigterm, start, write_bytes }
 import ./keyboard { StringId }
+import ./fitting { Measurement }
+import ./state { Strike }
 import ./workshop { morning }
+import ./protocol
 
 with scenarios
 
@@ -165,6 +169,82 @@ test "the sums of the first partial and each other aren't measured in the string
 
 test "those sums don't make up for a string's missing partials" {
   expect_reply("E5", "660.18 1323.04 1991.26 1983.22 2651.44", "OK unusable")
+}
+
+const mains_hum = "59.99 119.99 179.99 240 300.03 360.06"
+const e5_with_sums = "{e5_peaks} 1983.22 2651.44 3327.65 4014.42"
+
+// Strikes of p1 on the first morning, with what earlier releases made of them.
+fn earlier_strikes() -> List<(Text, Text, Measurement?)> {
+  [
+    ("A#1.1", mains_hum, Measurement { tone: workshop.tone(50.40, 0.00001809), partials: 6 }),
+    ("B3.1", patchy_hum, Measurement { tone: workshop.tone(-50.03, 0.00002262), partials: 4 }),
+    ("E5.1", e5_with_sums, none),
+  ]
+}
+
+fn store_earlier_strikes() {
+  with saved_state.Store = saved_state_disk.open(database) {
+    for (name, words, measurement) in earlier_strikes() {
+      request = protocol.parse("STRIKE p1 {name} {morning(0)} {words}")
+      :strike(serial, string, at, peaks) = request else panic("it's a strike")
+      database.change(rules.no_caller(), (state, tx) => {
+        state.add_piano(serial, workshop.strings("A#1:1 B3:1 E5:1"))
+        state.add_strike(serial, string, at, Strike { peaks, measurement }, tx.now)
+      })
+    }
+
+    database.close()
+  }
+}
+
+fn upgraded_main() -> u8 {
+  store_earlier_strikes() catch _ { panic("the earlier strikes weren't stored") }
+  main()
+}
+
+test "after an upgrade, a repeated strike gets its first reply, even once it's withdrawn" {
+  (string, peaks, first_fit, new_fit) = each(
+    (
+      "A#1.1",
+      mains_hum,
+      "usable hz=59.99 cents=50.40 stiffness=0.00001809 partials=6 strays=0",
+      "unusable",
+    ),
+    (
+      "B3.1",
+      patchy_hum,
+      "usable hz=239.91 cents=-50.03 stiffness=0.00002262 partials=4 strays=2",
+      "unusable",
+    ),
+    ("E5.1", e5_with_sums, "unusable", "{e5_fit} strays=4"),
+  )
+  scenarios.run(
+    upgraded_main,
+    settings: ["--listen", "127.0.0.1:8090", "TOKENS=rig:{token}"],
+    () => {
+      sign_in(["rig"])
+      request = "STRIKE p1 {string} {morning(0)} {peaks}"
+      expect send("rig", request) == "OK {first_fit}"
+      expect send("rig", "HISTORY p1 {string}")
+        == "OK lines=1\n{morning(0)} {first_fit} peaks={peaks.replace(" ", ",")}"
+      expect send("rig", "{request} 5000") == "ERR conflict"
+      expect send("rig", "STRIKE p1 {string} {morning(0) + 1m} {peaks}") == "OK {new_fit}"
+      expect send("rig", "WITHDRAW p1 {string} {morning(0)}") == "OK"
+      expect send("rig", request) == "OK {first_fit}"
+    },
+  )
+}
+
+test "a repeated strike gets its first reply after the server's clock is put back" {
+  with_server(() => {
+    list_piano("A4:1")
+    request = "STRIKE p1 A4.1 2027-03-01T09:00:00Z {a4_peaks}"
+    expect send("rig", request) == "OK {a4_fit}"
+    move_clock(-1h)
+    expect send("rig", request) == "OK {a4_fit}"
+    expect send("rig", "{request} 5000") == "ERR future_time"
+  })
 }
 
 test "a bad strike is refused, and isn't recorded" {
