@@ -190,7 +190,7 @@ fn store_earlier_strikes() {
       :strike(serial, string, at, peaks) = request else panic("it's a strike")
       database.change(rules.no_caller(), (state, tx) => {
         state.add_piano(serial, workshop.strings("A#1:1 B3:1 E5:1"))
-        state.add_strike(serial, string, at, Strike { peaks, measurement }, tx.now)
+        _ = state.add_strike(serial, string, at, Strike { peaks, measurement }, tx.now)
       })
     }
 

@@ -106,7 +106,8 @@ pub fn State.add_piano(edit self, serial: Serial, strings: List<StringId>) {
   }
 }
 
-// Strikes may arrive in any order, and an exact repeat does nothing.
+// Strikes may arrive in any order, and an exact repeat does nothing. Returns the strike that's on
+// record, which an earlier release may have fitted differently.
 pub fn State.add_strike(
   edit self,
   serial: Serial,
@@ -114,14 +115,14 @@ pub fn State.add_strike(
   at: Moment,
   strike: Strike,
   now: Moment,
-) {
+) -> Strike {
   // A strike is accepted unless there's a reason to refuse it.
   spec key = (serial, string, at)
   spec earlier = (old @strikes).row(key)
   claim succeeds
-    == (@is_listed(serial, string) and at <= now + 5m and match earlier {
+    == (@is_listed(serial, string) and match earlier {
       some(recorded) => recorded.peaks == strike.peaks
-      none => (old @strikes).count_in(:under((serial, string))) < 400
+      none => at <= now + 5m and (old @strikes).count_in(:under((serial, string))) < 400
     })
 
   // It's then stored under its own string and time, unless it's a repeat.
@@ -129,6 +130,7 @@ pub fn State.add_strike(
     identical(@strikes.row(key), some(strike)) and @strikes.differs_only_at(old @strikes, key)
   }
 
+  claim if succeeds { identical(@strikes.row(key), some(result)) }
   claim if fails or earlier is not none { identical(@strikes, old @strikes) }
   claim identical(self, State { ..old self, strikes: @strikes })
 
@@ -136,7 +138,7 @@ pub fn State.add_strike(
   check_not_future(at, now)
   if @strikes.get((serial, string, at)) is some(recorded) {
     if recorded.peaks != strike.peaks { fail Rejection.conflict }
-    return
+    return recorded
   }
 
   if @strikes.count_under((serial, string)) >= max_strikes_per_string {
@@ -144,6 +146,7 @@ pub fn State.add_strike(
   }
 
   @strikes.insert((serial, string, at), strike)
+  strike
 }
 
 // Withdrawing a strike again does nothing.

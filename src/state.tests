@@ -8,7 +8,10 @@ fn hour(number: Int) -> Moment { Moment.epoch() + 1h * number }
 test "a string's quota stops new strikes, but not a retry" {
   var state = State {}
   state.add_piano("p1", [a4])
-  for number in 0..400 { state.add_strike("p1", a4, hour(number), silence, hour(999)) }
+  for number in 0..400 {
+    _ = state.add_strike("p1", a4, hour(number), silence, hour(999))
+  }
+
   state.withdraw("p1", a4, hour(0))  // It still counts.
   expect state.add_strike("p1", a4, hour(400), silence, hour(999)) fails :too_many_strikes
   expect state.add_strike("p1", a4, hour(399), silence, hour(999)) succeeds
@@ -32,7 +35,13 @@ test "in any order of arrival, a track begins after every retuning" (events: Lis
     match event {
       :strike(at) => {
         // The strikes at odd hours are unusable.
-        state.add_strike("p1", a4, hour(at), if at % 2 == 0 { sounded() } else { silence }, hour(9))
+        _ = state.add_strike(
+          "p1",
+          a4,
+          hour(at),
+          if at % 2 == 0 { sounded() } else { silence },
+          hour(9),
+        )
         struck.add(at)
       }
       :retune(at) => {
@@ -75,7 +84,7 @@ test "no fall is shown where an earlier version may have forgotten a retuning" {
   var state = State {}
   state.add_piano("p1", [a4])
   for day in 0..6 {
-    state.add_strike("p1", a4, hour(24 * day), sounded(), hour(999))
+    _ = state.add_strike("p1", a4, hour(24 * day), sounded(), hour(999))
   }
 
   state.retunings.put(("p1", a4), Retuning { at: hour(each(24, 30)) })
@@ -88,16 +97,16 @@ test "a piano doesn't see the strikes of one whose serial begins with its own" {
   var state = State {}
   state.add_piano("p1", [a4])
   state.add_piano("p10", [a4])
-  state.add_strike("p10", a4, hour(0), sounded(), hour(9))
+  _ = state.add_strike("p10", a4, hour(0), sounded(), hour(9))
   expect state.tracks_of("p1")[0].readings.is_empty()
 }
 
 test "a later strike of another string or piano doesn't let the newest be withdrawn" {
   var state = State {}
   for serial in ["p1", "p10"] { state.add_piano(serial, [a4, b4]) }
-  state.add_strike("p1", a4, hour(0), silence, hour(9))
-  state.add_strike("p1", b4, hour(1), silence, hour(9))
-  state.add_strike("p10", a4, hour(1), silence, hour(9))
+  _ = state.add_strike("p1", a4, hour(0), silence, hour(9))
+  _ = state.add_strike("p1", b4, hour(1), silence, hour(9))
+  _ = state.add_strike("p10", a4, hour(1), silence, hour(9))
   expect state.withdraw("p1", a4, hour(0)) fails :newest_strike
 }
 

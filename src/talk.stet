@@ -106,6 +106,13 @@ fn respond(request: Request) -> Text {
     saved_state.Database.change returned _
   }
 
+  // A strike's reply describes what's on record, so a repeat gets the same one.
+  claim if succeeds and request is :strike(_, string, _, _) {
+    any State.add_strike(_, _, _, _, _, _) returned recorded {
+      result == replies.strike(string.note, recorded)
+    }
+  }
+
   // The report that's sent is the one for the piano that was named.
   claim if succeeds and request is :report(serial) {
     any inspection.report_on(_, asked) returned found {
@@ -141,7 +148,7 @@ fn respond(request: Request) -> Text {
     :strike(serial, string, at, peaks) => {
       // The fit is made outside the change, so that other rigs' writes don't wait for it.
       strike = Strike { peaks, measurement: fitting.measure(string.note, peaks) }
-      database.change(
+      _ = database.change(
         rules.no_caller(),
         (state, tx) => state.add_strike(serial, string, at, strike, tx.now),
       )
