@@ -11,7 +11,7 @@
 4. A piano with a rough interval or a slipping string doesn't pass.
 5. Stray peaks may make a strike unusable, but they don't change its measurement, unless they land where the string's overtones could be.
 6. Beats come from the strings' own overtones, so a well-stretched piano isn't called rough.
-7. Nothing that the server has confirmed is lost, and sending it again doesn't count it twice.
+7. Nothing that the server has confirmed is lost, and sending it again doesn't count it twice. A stored strike keeps its fit, and sending it again gets its first reply, whichever release stored it and even if it's withdrawn.
 8. Up to six adjacent notes that fall together can't vouch for each other, if six other notes within an octave were struck with them.
 9. A withdrawn strike counts for nothing, for its own string or as a neighbor's, but is never lost from the record.
 10. Withdrawing never changes which strings are unmeasured, or any interval.
@@ -23,7 +23,7 @@
 ## Other rules
 - Every token may use every command, so a rig can withdraw a strike too.
 - Strikes and retunings take effect by their times, in whatever order they arrive. A strike at the very time of a retuning counts as before it.
-- A time more than 5 minutes ahead of the server's clock is refused.
+- A time more than 5 minutes ahead of the server's clock is refused, unless it's a stored strike's that is sent again.
 - A second list for a serial, or a second strike of a string at the same time, is refused unless it's the same as the first.
 - A list or a retuning can't be corrected, so nobody can pass a piano by dropping a string. A mistyped list needs a new serial.
 - The piano's overall pitch isn't part of the verdict.
@@ -50,7 +50,6 @@
 - From C6 up, a series that's within 3 cents of whole multiples, from its flattest partial to its sharpest, is a microphone's distortion, and is discarded.
 - A phantom is within a cent of the sum of any two of a string's partials, or of a multiple of its first. If a series is mostly another's phantoms, the other is measured, or the strike is unusable if the other has too few partials. That takes two phantoms that are too far from its partials to pass for them. Such phantoms are counted as strays in a reply, but don't crowd the partials out.
 - A strike is unusable if it has enough partials of two strings that are over a cent apart, unless one stands out. Of two keys, that's one that has more partials and is nearer the note. Of two strings of one key, it's one that has twice as many.
-- A strike keeps the fit that it got on arrival, even if a later version of the server would fit it differently.
 - The rig is trusted to name the string that it struck, and whoever withdraws a strike is trusted that it was wrong. The next key's sound, if it's heard alone, is taken for a string that's a semitone out.
 - A serial is 1 to 64 letters, digits, dots, hyphens or underscores. A line has at most 4,096 bytes, a strike at most 64 peaks from 1 to 100,000 Hz, and a string at most 400 strikes, counting withdrawn ones.
 - A connection is closed after 30 idle minutes, or if a line takes over 30 seconds to arrive.

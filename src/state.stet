@@ -135,12 +135,11 @@ pub fn State.add_strike(
   claim identical(self, State { ..old self, strikes: @strikes })
 
   @check_listed(serial, string)
-  check_not_future(at, now)
-  if @strikes.get((serial, string, at)) is some(recorded) {
-    if recorded.peaks != strike.peaks { fail Rejection.conflict }
-    return recorded
-  }
+  stored = @strikes.get((serial, string, at))
+  if stored is some(recorded) and recorded.peaks == strike.peaks { return recorded }
 
+  check_not_future(at, now)
+  if stored is not none { fail Rejection.conflict }
   if @strikes.count_under((serial, string)) >= max_strikes_per_string {
     fail Rejection.too_many_strikes
   }

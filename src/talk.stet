@@ -148,11 +148,11 @@ fn respond(request: Request) -> Text {
     :strike(serial, string, at, peaks) => {
       // The fit is made outside the change, so that other rigs' writes don't wait for it.
       strike = Strike { peaks, measurement: fitting.measure(string.note, peaks) }
-      _ = database.change(
+      recorded = database.change(
         rules.no_caller(),
         (state, tx) => state.add_strike(serial, string, at, strike, tx.now),
       )
-      replies.strike(string.note, strike)
+      replies.strike(string.note, recorded)
     }
     :withdraw(serial, string, at) => {
       database.change(rules.no_caller(), (state, _) => state.withdraw(serial, string, at))
