@@ -1,12 +1,8 @@
 # Notes
 
-## Open questions
-- Should `HISTORY` show a fall across a retuning? Its ticket compares a strike with the latest usable one at least 12 hours earlier, and doesn't mention retunings. That would break rule 2, so such a line gains no `fell` or `days`.
-- Earlier versions kept only each string's latest retuning, so any two strikes up to that one may have a forgotten retuning between them. For rule 2's sake they show no fall, though the ticket asks for falls on stored strikes. Is there another record of those retunings?
-
 ## Rules that always hold
 1. A whole piano drifting together is never blamed on individual strings.
-2. Drift is never measured across a recorded retuning.
+2. Drift is never measured across a recorded retuning, so `HISTORY` shows no fall across one either.
 3. A piano can't pass until every string on its list has a usable measurement.
 4. A piano with a rough interval or a slipping string doesn't pass.
 5. Stray peaks may make a strike unusable, but they don't change its measurement, unless they land where the string's overtones could be.
@@ -19,6 +15,7 @@
 12. No move is needless: moving only some of the listed strings can't meet the goals. A piano with no rough interval gets no moves, however far the whole of it has drifted.
 13. Each `fell` in a history is exactly the difference of the `cents` on two lines of that listing. They're at least 12 hours apart, and neither is withdrawn.
 14. Asking for a history stores nothing, and changes no verdict or work list.
+15. No fall is measured from a strike up to the last retuning that an earlier version stored, since there's no record of those that it forgot.
 
 ## Other rules
 - Every token may use every command, so a rig can withdraw a strike too.
