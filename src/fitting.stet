@@ -3,7 +3,8 @@
 // A rig doesn't say which peak is which partial. Some partials are missing, and some peaks are
 // strays, which would drag a plain least-squares fit. So each pair of peaks that could be two low
 // partials proposes a string, and the proposal with the fullest series of partials wins, unless
-// it's hum or phantoms, or a second string could as well be the one that was struck.
+// it's hum, distortion, phantoms or a lower key, or a second string could as well be the one that
+// was struck.
 import ./keyboard { Note }
 import ./lines { Line, Point }
 import ./overtones { Cents, Coefficient, Pitch, Stiffness, Tone, cents_between }

@@ -155,9 +155,11 @@ test "a microphone's distortion isn't measured in a treble string's place" {
   expect_reply(note, peaks, reply)
 }
 
+const e5_with_sums = "{e5_peaks} 1983.22 2651.44 3327.65 4014.42"
+
 test "the sums of the first partial and each other aren't measured in the string's place" {
   (note, peaks, fit) = each(
-    ("E5", "{e5_peaks} 1983.22 2651.44 3327.65 4014.42", e5_fit),
+    ("E5", e5_with_sums, e5_fit),
     (
       "C#5",
       "559.13 1120.15 1685.19 2256.87 2835.79 1679.42 2244.60 2815.94 3395.29",
@@ -172,7 +174,6 @@ test "those sums don't make up for a string's missing partials" {
 }
 
 const mains_hum = "59.99 119.99 179.99 240 300.03 360.06"
-const e5_with_sums = "{e5_peaks} 1983.22 2651.44 3327.65 4014.42"
 
 // Strikes of p1 on the first morning, with what earlier releases made of them.
 fn earlier_strikes() -> List<(Text, Text, Measurement?)> {
