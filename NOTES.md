@@ -5,7 +5,7 @@
 2. Drift is never measured across a recorded retuning, so `HISTORY` shows no fall across one either.
 3. A piano can't pass until every string on its list has a usable measurement.
 4. A piano with a rough interval or a slipping string doesn't pass.
-5. Stray peaks may make a strike unusable, but they don't change its measurement, unless they land where the string's overtones could be.
+5. Stray peaks may make a strike unusable, but they don't change its measurement, unless they land where the string's overtones could be, or README.md's "What a strike can't settle" says otherwise.
 6. Beats come from the strings' own overtones, so a well-stretched piano isn't called rough.
 7. Nothing that the server has confirmed is lost, and sending it again doesn't count it twice. A stored strike keeps its fit, and sending it again gets its first reply, whichever release stored it and even if it's withdrawn.
 8. Up to six adjacent notes that fall together can't vouch for each other, if six other notes within an octave were struck with them.
@@ -16,6 +16,7 @@
 13. Each `fell` in a history is exactly the difference of the `cents` on two lines of that listing. They're at least 12 hours apart, and neither is withdrawn.
 14. Asking for a history stores nothing, and changes no verdict or work list.
 15. No fall is measured from a strike up to the last retuning that an earlier version stored, since there's no record of those that it forgot.
+16. A rule that discards other sounds doesn't change what a clean strike of a real string gets.
 
 ## Other rules
 - Every token may use every command, so a rig can withdraw a strike too.

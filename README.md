@@ -54,7 +54,7 @@ A request is one line of words, and its reply begins with `OK` or `ERR`. A listi
 
 Notes run from `C0` to `B8`, with sharps and no flats. `F#3.2` is the second string of F#3, and a note has up to four. Times are in RFC 3339. A cent is a hundredth of a semitone.
 
-A write is on disk before its `OK`, and any request can safely be sent twice. So after `ERR try_again` or a lost reply, send it again. A withdrawn strike that's sent again gets its first reply, and stays withdrawn. The server closes the connection after `ERR not_signed_in`, `ERR unknown_command` and `ERR line_too_long`. src/rejection.stet lists the other errors, and NOTES.md has the limits.
+A write is on disk before its `OK`, and any request can safely be sent twice. So after `ERR try_again` or a lost reply, send it again. A strike that's sent again gets its first reply, even if an earlier release stored it and this one would fit it differently. So does a withdrawn one, which stays withdrawn. The server closes the connection after `ERR not_signed_in`, `ERR unknown_command` and `ERR line_too_long`. src/rejection.stet lists the other errors, and NOTES.md has the limits.
 
 ## Reading a report
 A piano has `failed` if anything is slipping or rough. Otherwise it's `incomplete` if any other line follows the verdict, and has `passed` if none does. Only a string's strikes since its latest retuning count, and not those that were withdrawn. **Strings are compared only by strikes within an hour of each other,** so after a retuning, sweep the whole piano on two more days. Only falls up to a string's latest strike count, so **a string that's pulled up with no `RETUNE` loses its slip.**
@@ -84,7 +84,20 @@ So **a run of up to six loose notes is found, and a longer one may be taken for 
 | octave | 4:2 | C3 to E4 | 4 |
 | octave | 2:1 | from F4 | 6 |
 
-A string with stiffness B has partials in proportion to n·√(1 + Bn²). A strike is usable if its peaks fit such a series within 200 cents of the note. That takes 6 of the first 10 partials below C3, 4 of the first 6 below C6, and 3 of the first 4 from there up. They also have to outnumber the strays among them.
+A string with stiffness B has partials in proportion to n·√(1 + Bn²). A strike is usable if its peaks fit such a series within 200 cents of the note. That takes 6 of the first 10 partials below C3, 4 of the first 6 below C6, and 3 of the first 4 from there up. They also have to outnumber the strays among them, apart from their own phantoms.
+
+## What a strike can't settle
+The fit sets aside mains hum, a microphone's distortion at whole multiples of the fundamental, and phantoms, which a string makes at the sums of its partials. A strike of the key an octave or a twelfth below is unusable. NOTES.md has the exact rules. But the peaks don't always say what made them, and these strikes get `OK usable` with no warning:
+
+- **The octave below is taken for the string if its odd partials aren't heard.** It takes two of them to give it away, and about half as many as its even ones. So a rig that strikes that key and hears little but its even partials can pass a string that never sounded.
+- **Phantoms within 3 cents of the partials can pass for them,** or within 1.5 cents from C6 up. The string then seems limper than it is, and its partials can be a few cents out. It takes two phantoms that are further off to tell them apart, and with few partials heard, strings below about C5 may have none. Sums that only carry on above a series that's too short can also complete it.
+- **Below C6, distortion can be taken for a very limp string,** if too few of the string's own partials are heard.
+- **Hum that has only every second harmonic, or every third and so on, can be taken for a limp string** at that pitch. One harmonic in between gives it away.
+- **Two chance strays can still, rarely, replace a treble string's measurement,** if they line up with one of its partials. The string may then be called slipping.
+
+The remedy for a wrong measurement is `WITHDRAW`. Strike the string again, and then withdraw the wrong strike.
+
+The doubt can go the other way too. Two strays that land on the odd partials of the octave below can make a good strike unusable. So can hum, beside a string that's at one of its harmonics and has too few partials to stretch by over 4 cents.
 
 ## Reading a history
 A new string stretches, and then settles, and its history shows whether it's still going down. After the session above, `HISTORY demo A4.1` ends with:
@@ -120,7 +133,7 @@ A pair is two strings of one interval that are both measured, and whose latest s
 No move can be left out, but **the list isn't always the shortest possible.** It keeps the most trusted strings still, in the order that NOTES.md gives, even if moving one of those would spare several others.
 
 ## What's proved
-**The proofs take each strike's fit on trust.** Its pitch, its stiffness and whether it's usable are only tested, so a wrong fit can get a sound string blamed. REVIEWS.md has rare cases where strays or hum do that.
+**The proofs take each strike's fit on trust.** Its pitch, its stiffness and whether it's usable are only tested, so a wrong fit can get a sound string blamed. "What a strike can't settle" has the known cases.
 
 Given those fits, the spec's three rules are proved, from the stored strikes and retunings to the report.
 
@@ -146,13 +159,14 @@ Of a history:
 - **`HISTORY` stores nothing.**
 
 Of the stored data:
-- **Writes store what was asked for.** A list, a strike, a withdrawal or a retuning only succeeds once the store has confirmed it, and a repeat changes nothing. The store refuses one exactly when it names an unknown piano, string or strike, conflicts with an earlier one, is dated over 5 minutes ahead, is a string's 401st strike or withdraws its newest. That a refused or failed write gets `ERR`, and that no other good request is refused, are only tested.
+- **Writes store what was asked for.** A list, a strike, a withdrawal or a retuning only succeeds once the store has confirmed it, and a repeat changes nothing. The store refuses one exactly when it names an unknown piano, string or strike, conflicts with an earlier one, is dated over 5 minutes ahead and isn't a stored strike, is a string's 401st strike or withdraws its newest. That a refused or failed write gets `ERR`, and that no other good request is refused, are only tested.
+- **A strike's reply is made from the stored strike,** so a repeat's comes from the fit that it first got. The reply's wording is only tested.
 - **No request can change a list, remove a strike or a retuning, or move a string's latest retuning back.** A strike only changes by being withdrawn, which can't be undone, and a string's newest never is.
 - **A connection can't reach the store until its token is accepted.**
 
 The proofs trust Stet's store and its check of tokens, and say nothing of a request that panics. The rest is only tested, on simulated pianos and not on a real rig's data. That includes:
 - **How beats are worked out:** the table of intervals, the arithmetic, and that two measured strings are always compared if they were struck within an hour. Reports and work lists both rest on that.
-- **Reading requests and writing replies,** beyond what's said above. That covers the order of the lines, their numbers (except a move's), every line about an interval, and the whole reply to `STRIKE`, `BEATS` or `HISTORY`.
+- **Reading requests and writing replies,** beyond what's said above. That covers the order of the lines, their numbers (except a move's), every line about an interval, and the wording of the reply to `STRIKE`, `BEATS` or `HISTORY`.
 - **That confirmed writes survive** crashes and power failures.
 
 test/factory.py runs whole pianos through the built server, test/tuner.py checks and times its largest work lists, and slow/largest.py times it at its limits.

@@ -1,4 +1,5 @@
 # Reviews
+Bugs 2 to 6 below have since been fixed. Bug 1 is an accepted limit, which README.md gives.
 
 ## 2027-01-08, at f5a3f76
 Three bugs, each seen on the built server. The first two are rare, but fail a sound piano.
