@@ -16,7 +16,7 @@
 13. Each `fell` in a history is exactly the difference of the `cents` on two lines of that listing. They're at least 12 hours apart, and neither is withdrawn.
 14. Asking for a history stores nothing, and changes no verdict or work list.
 15. No fall is measured from a strike up to the last retuning that an earlier version stored, since there's no record of those that it forgot.
-16. A rule that discards other sounds doesn't change what a clean strike of a real string gets.
+16. A clean strike of a real string is measured as it always was, whatever other sounds the fit learns to discard.
 
 ## Other rules
 - Every token may use every command, so a rig can withdraw a strike too.
