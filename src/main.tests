@@ -1,39 +1,22 @@
-// These tests run the real main on a simulated network, disk and clock. The clock starts at
-// 2027-03-01T09:00:00Z.
 import random
-import tasks
 import server/rules
-import server/scenarios { checkpoint, move_clock, power_loss, send_sigterm, start, write_bytes }
+import server/scenarios { checkpoint, move_clock, send_sigterm, write_bytes }
 import ./keyboard { StringId }
 import ./fitting { Measurement }
 import ./state { Strike }
 import ./workshop { morning }
 import ./protocol
+import ./scenes/server {
+  cut_power_and_restart, send, send_at_once, sign_in, with_program, with_server,
+}
 
 with scenarios
-
-const token = "a-token-for-the-tests"
-
-fn with_server(scenario: fn()) {
-  scenarios.run(main, settings: ["--listen", "127.0.0.1:8090", "TOKENS=rig:{token}"], scenario)
-}
-
-// Sends a request on the named connection, which stays open. The reply is empty if none came.
-fn send(connection: Str, request: Str) -> Text {
-  write_bytes(connection, "{request}\n", 10s).bytes().utf8_lossy().trim_end()
-}
-
-fn sign_in(connections: [Str]) {
-  for connection in connections { expect send(connection, "AUTH {token}") == "OK" }
-}
 
 test "a piano's list is kept through a power failure, and can be repeated but not changed" {
   with_server(() => {
     sign_in(["before"])
     expect send("before", "PIANO p1 A0-E1:1 F1-A#2:2 B2-C8:3") == "OK strings=230"
-    power_loss()
-    start([])
-    sign_in(["after"])
+    cut_power_and_restart()
     expect send("after", "PIANO p1 A0-C8:1") == "ERR conflict"
     expect send("after", "PIANO p1 B2-C8:3 A0-E1:1 F1-A#2:2") == "OK strings=230"
   })
@@ -51,11 +34,7 @@ test "a bad list is refused, and the connection stays open" {
 
 test "when two clients give one piano different lists at once, only one succeeds" {
   with_server(() => {
-    sign_in(["C4-B4:1", "C5-B5:1"])
-    replies = simulate(only: [], () => {
-      tasks.map(["C4-B4:1", "C5-B5:1"], list => send(list, "PIANO p1 {list}"))
-    })
-
+    replies = send_at_once(["PIANO p1 C4-B4:1", "PIANO p1 C5-B5:1"])
     expect replies.sorted() == ["ERR conflict", "OK strings=12"]
   })
 }
@@ -220,21 +199,17 @@ test "after an upgrade, a repeated strike gets its first reply, even once it's w
     ),
     ("E5.1", e5_with_sums, "unusable", "{e5_fit} strays=4"),
   )
-  scenarios.run(
-    upgraded_main,
-    settings: ["--listen", "127.0.0.1:8090", "TOKENS=rig:{token}"],
-    () => {
-      sign_in(["rig"])
-      request = "STRIKE p1 {string} {morning(0)} {peaks}"
-      expect send("rig", request) == "OK {first_fit}"
-      expect send("rig", "HISTORY p1 {string}")
-        == "OK lines=1\n{morning(0)} {first_fit} peaks={peaks.replace(" ", ",")}"
-      expect send("rig", "{request} 5000") == "ERR conflict"
-      expect send("rig", "STRIKE p1 {string} {morning(0) + 1m} {peaks}") == "OK {new_fit}"
-      expect send("rig", "WITHDRAW p1 {string} {morning(0)}") == "OK"
-      expect send("rig", request) == "OK {first_fit}"
-    },
-  )
+  with_program(upgraded_main, () => {
+    sign_in(["rig"])
+    request = "STRIKE p1 {string} {morning(0)} {peaks}"
+    expect send("rig", request) == "OK {first_fit}"
+    expect send("rig", "HISTORY p1 {string}")
+      == "OK lines=1\n{morning(0)} {first_fit} peaks={peaks.replace(" ", ",")}"
+    expect send("rig", "{request} 5000") == "ERR conflict"
+    expect send("rig", "STRIKE p1 {string} {morning(0) + 1m} {peaks}") == "OK {new_fit}"
+    expect send("rig", "WITHDRAW p1 {string} {morning(0)}") == "OK"
+    expect send("rig", request) == "OK {first_fit}"
+  })
 }
 
 test "a repeated strike gets its first reply after the server's clock is put back" {
@@ -338,9 +313,7 @@ test "a loose string fails a sinking piano, which passes once it's retuned and s
     sweep(morning(2), _ => -11.0)
     expect send("inspector", "REPORT p1").ends_with("unjudged=1 unchecked=0\nunjudged A4.2")
     sweep(morning(3), _ => -25.0)
-    power_loss()
-    start([])
-    sign_in(["after"])
+    cut_power_and_restart()
     expect send("after", "REPORT p1") == clean_report
   })
 }
@@ -435,9 +408,7 @@ test "a sound grand passes once a strike of the wrong key is withdrawn" {
     expect send("inspector", "WITHDRAW p1 C4.1 {at}") == "OK"
     expect send("rig", wrong) == first_reply
     expect send("rig", strike_request("C4.1", at, note: 60)) == "ERR conflict"
-    power_loss()
-    start([])
-    sign_in(["after"])
+    cut_power_and_restart()
     expect send("after", "REPORT p1") == clean_report
     expect send("after", "HISTORY p1 C4.1") == history
   })
@@ -511,26 +482,22 @@ test "whatever fails, a confirmed withdrawal is kept, and a retry is safe" {
     _ = run_demo()
     request = "WITHDRAW demo A4.1 2027-01-04T08:00:30Z"
     reply = simulate(() => send("inspector", request))
-    power_loss()
-    start([])
-    sign_in(["retry"])
-    if reply == "OK" { expect withdrawn_lines("retry") == [true, false] }
-    expect send("retry", request) == "OK"
-    expect withdrawn_lines("retry") == [true, false]
+    cut_power_and_restart()
+    if reply == "OK" { expect withdrawn_lines("after") == [true, false] }
+    expect send("after", request) == "OK"
+    expect withdrawn_lines("after") == [true, false]
   })
 }
 
 test "when inspectors withdraw while rigs strike, the newest stands and no withdrawal is lost" {
   with_server(() => {
     _ = run_demo()
-    sign_in(["client-0", "client-1", "client-2", "client-3"])
-    requests = [
+    replies = send_at_once([
       "WITHDRAW demo A4.1 2027-01-04T08:00:30Z",
       "STRIKE demo A4.1 2027-01-04T08:00:30Z 440.00 880.92 1323.69 1769.21",
       "WITHDRAW demo A4.1 2027-01-05T08:00:30Z",
       "STRIKE demo A4.1 2027-01-05T08:00:35Z",
-    ]
-    replies = simulate(only: [], () => tasks.map_index(4, i => send("client-{i}", requests[i])))
+    ])
     expect replies[0] == "OK"
       and replies[1].starts_with("OK usable ")
       and replies[3] == "OK unusable"
@@ -648,9 +615,7 @@ test "the demo's history shows its falls, after a restart too, and changes nothi
       == "2027-01-05T08:00:30.000Z usable hz=437.47 cents=-9.99 stiffness=0.00069910 partials=4"
         + " strays=2 fell=9.99 days=1.0 peaks=60,437.47,875.85,1100,1316.07,1759.02"
     expect gains_in(history) == ["", "fell=9.99 days=1.0"]
-    power_loss()
-    start([])
-    sign_in(["after"])
+    cut_power_and_restart()
     expect send("after", "HISTORY demo A4.1") == history
     expect gains_in(send("after", "HISTORY demo D4.1")) == ["", "fell=4.01 days=1.0"]
     expect send("after", "REPORT demo") == report and send("after", "WORK demo") == list
@@ -747,9 +712,7 @@ test "no fall is shown across any of a string's retunings, but those between the
     }
 
     expect send("tuner", "RETUNE p1 {morning(0) + 100h} A4.2") == "OK"
-    power_loss()
-    start([])
-    sign_in(["after"])
+    cut_power_and_restart()
     expect gains_in(send("after", "HISTORY p1 A4.1"))
       == ["", "fell=8.00 days=1.0", "", "fell=4.00 days=1.0", "", "fell=1.00 days=1.0"]
   })
@@ -759,9 +722,8 @@ test "when two tuners report at once, a history heeds them both" {
   with_server(() => {
     list_piano("A4:1")
     strike_a4([(0h, 0.0), (24h, -1.0), (48h, -3.0), (72h, -6.0)])
-    sign_in(["client-0", "client-1", "client-2"])
-    requests = ["RETUNE p1 {morning(2)} ALL", "RETUNE p1 {morning(0)} A4.1", "HISTORY p1 A4.1"]
-    replies = simulate(only: [], () => tasks.map_index(3, i => send("client-{i}", requests[i])))
+    replies =
+      send_at_once(["RETUNE p1 {morning(2)} ALL", "RETUNE p1 {morning(0)} A4.1", "HISTORY p1 A4.1"])
     expect replies[..2] == ["OK", "OK"] and gains_in(replies[2])[2] == "fell=2.00 days=1.0"
     expect a4_gains() == ["", "", "fell=2.00 days=1.0", ""]
   })
@@ -806,9 +768,7 @@ test "the demo's work list is the same when it's asked for again, or after a res
     expect send("inspector", "WORK de/mo") == "ERR bad_serial"
     expect send("inspector", "WORK") == "ERR bad_arguments"
     expect send("inspector", "WORK demo A4.1") == "ERR bad_arguments"
-    power_loss()
-    start([])
-    sign_in(["after"])
+    cut_power_and_restart()
     expect send("after", "WORK demo") == list
     expect send("after", "REPORT demo") == report
   })
@@ -945,10 +905,8 @@ test "a slipping string is the one to move, until the strike that shows its slip
 test "a work list that's asked for during a retuning sees all of it or none" {
   with_server(() => {
     _ = run_demo()
-    sign_in(["client-0", "client-1", "client-2"])
     before = send("inspector", "WORK demo")
-    requests = ["WORK demo", "RETUNE demo 2027-01-05T12:00:00Z D4.1 A4.1", "WORK demo"]
-    replies = simulate(only: [], () => tasks.map_index(3, i => send("client-{i}", requests[i])))
+    replies = send_at_once(["WORK demo", "RETUNE demo 2027-01-05T12:00:00Z D4.1 A4.1", "WORK demo"])
     after = "OK lines=1\nwork repair=0 move=0 stuck=0 unchecked=2"
     expect replies[1] == "OK" and send("inspector", "WORK demo") == after
     for reply in [replies[0], replies[2]] { expect reply == before or reply == after }
@@ -999,14 +957,13 @@ test "whatever fails, a retuning is recorded for all of its strings or for none"
 
 test "when a rig and two tuners report at once, the times decide and not the order" {
   with_server(() => {
-    sign_in(["rig", "inspector", "client-0", "client-1", "client-2"])
+    sign_in(["rig", "inspector"])
     expect send("rig", "PIANO p1 A4:1") == "OK strings=1"
-    requests = [
+    replies = send_at_once([
       "RETUNE p1 {morning(2)} ALL",
       "STRIKE p1 A4.1 {morning(1)} {a4_peaks}",
       "RETUNE p1 {morning(0)} A4.1",
-    ]
-    replies = simulate(only: [], () => tasks.map_index(3, i => send("client-{i}", requests[i])))
+    ])
     expect replies == ["OK", "OK {a4_fit}", "OK"]
     expect send("inspector", "REPORT p1").ends_with("\nunmeasured A4.1")
   })
@@ -1024,9 +981,7 @@ test "whatever fails, a confirmed strike is kept, and a retry doesn't add a seco
     }
 
     expect send("retry", request) == "OK {a4_fit}"
-    power_loss()
-    start([])
-    sign_in(["after"])
+    cut_power_and_restart()
     expect send("after", "HISTORY p1 A4.1").starts_with("OK lines=1\n")
   })
 }
