@@ -6,6 +6,7 @@ import ./fitting { Measurement }
 import ./state { Strike }
 import ./workshop { morning }
 import ./protocol
+import ./scenes/rig { Piano, Tuning, grand, list_piano, small, strike, strike_request }
 import ./scenes/server {
   cut_power_and_restart, send, send_at_once, sign_in, with_program, with_server,
 }
@@ -19,6 +20,15 @@ test "a piano's list is kept through a power failure, and can be repeated but no
     cut_power_and_restart()
     expect send("after", "PIANO p1 A0-C8:1") == "ERR conflict"
     expect send("after", "PIANO p1 B2-C8:3 A0-E1:1 F1-A#2:2") == "OK strings=230"
+  })
+}
+
+test "a list's reply counts its strings" {
+  (sections, count) =
+    each(("A4:1", 1), ("A4:2", 2), ("G4-A4:2", 6), ("G4-A4:2 A#4:1 B4-C5:2", 11), ("A0-C8:1", 88))
+  with_server(() => {
+    sign_in(["rig"])
+    expect send("rig", "PIANO p1 {sections}") == "OK strings={count}"
   })
 }
 
@@ -44,8 +54,7 @@ const a4_fit = "usable hz=440.00 cents=0.00 stiffness=0.00069995 partials=4 stra
 
 test "strikes are fitted, and are kept once each in the order of their times" {
   with_server(() => {
-    sign_in(["rig", "inspector"])
-    expect send("rig", "PIANO p1 A0-C8:1") == "OK strings=88"
+    list_piano("A0-C8:1")
     for at in ["2027-02-02T08:00:00Z", "2027-02-02T09:00:00+01:00"] {
       expect send("rig", "STRIKE p1 A4.1 {at} {a4_peaks}") == "OK {a4_fit}"
     }
@@ -225,8 +234,7 @@ test "a repeated strike gets its first reply after the server's clock is put bac
 
 test "a bad strike is refused, and isn't recorded" {
   with_server(() => {
-    sign_in(["rig"])
-    expect send("rig", "PIANO p1 A0-C8:1") == "OK strings=88"
+    list_piano("A0-C8:1")
     at = "2027-02-01T08:00:00Z"
     expect send("rig", "STRIKE p1 A4.1") == "ERR bad_arguments"
     expect send("rig", "STRIKE p2 A4.1 {at} 440") == "ERR unknown_piano"
@@ -245,8 +253,7 @@ test "a bad strike is refused, and isn't recorded" {
 
 test "a retuning names strings on the list, and can't be dated in the future" {
   with_server(() => {
-    sign_in(["tuner"])
-    expect send("tuner", "PIANO p1 A0-C8:1") == "OK strings=88"
+    list_piano("A0-C8:1")
     at = "2027-02-01T08:00:00Z"
     expect send("tuner", "RETUNE p1 {at} A4.1 B4.1") == "OK"
     expect send("tuner", "RETUNE p1 {at} ALL") == "OK"
@@ -259,8 +266,7 @@ test "a retuning names strings on the list, and can't be dated in the future" {
 
 test "beats are predicted from the latest strikes, until a string is retuned" {
   with_server(() => {
-    sign_in(["rig", "inspector", "tuner"])
-    expect send("rig", "PIANO p1 A4:2") == "OK strings=2"
+    list_piano("A4:2")
     _ = send("rig", "STRIKE p1 A4.1 2027-02-01T08:00:00Z {a4_peaks}")
     _ = send("rig", "STRIKE p1 A4.2 2027-02-01T08:02:00Z 441 882.925 1326.696 1773.230")
     _ = send("rig", "STRIKE p1 A4.2 2027-02-01T08:01:00Z {a4_peaks}")
@@ -276,25 +282,14 @@ test "beats are predicted from the latest strikes, until a string is retuned" {
   })
 }
 
-const small_list = "G4-A4:2"
-
 const clean_report =
   "OK lines=1\nverdict passed slipping=0 rough=0 unmeasured=0 unjudged=0 unchecked=0"
 
-// Strikes each string of p1, which is out of tune by that many cents.
-fn sweep(at: Moment, cents_off: fn(StringId) -> F64) {
-  for string in workshop.strings(small_list) {
-    peaks = workshop.peaks(string.note, cents_off(string)).map(hz => hz.to_fixed(4)).join(" ")
-    expect send("rig", "STRIKE p1 {string} {at} {peaks}").starts_with("OK usable")
-  }
-}
-
 test "a loose string fails a sinking piano, which passes once it's retuned and seen to hold" {
   with_server(() => {
-    sign_in(["rig", "inspector", "tuner"])
-    expect send("rig", "PIANO p1 {small_list}") == "OK strings=6"
-    sweep(morning(0), _ => 0.0)
-    sweep(morning(1), string => if "{string}" == "A4.2" { -15.0 } else { -10.0 })
+    list_piano(small.sections)
+    small.sweep(0, _ => 0.0)
+    small.sweep(1, name => if name == "A4.2" { -15.0 } else { -10.0 })
     expect send("inspector", "REPORT p1") == """
       OK lines=3
       verdict failed slipping=1 rough=1 unmeasured=0 unjudged=0 unchecked=0
@@ -310,37 +305,12 @@ test "a loose string fails a sinking piano, which passes once it's retuned and s
       unchecked unison 1:1 A4 A4
       """
 
-    sweep(morning(2), _ => -11.0)
+    small.sweep(2, _ => -11.0)
     expect send("inspector", "REPORT p1").ends_with("unjudged=1 unchecked=0\nunjudged A4.2")
-    sweep(morning(3), _ => -25.0)
+    small.sweep(3, _ => -25.0)
     cut_power_and_restart()
     expect send("after", "REPORT p1") == clean_report
   })
-}
-
-fn strike_request(string: Str, at: Moment, note: Int, cents_off: F64 = 0.0) -> Text {
-  peaks = workshop.peaks(note, workshop.tuned_cents(note) + cents_off)
-  "STRIKE p1 {string} {at} {peaks.map(hz => hz.to_fixed(6)).join(" ")}"
-}
-
-// Lists p1 as a well-tuned grand, and sweeps it from the bottom on that many mornings.
-fn sweep_grand(days: Size, fall: fn(StringId, Int) -> F64, pace: Duration = 10s) {
-  sign_in(["rig", "inspector"])
-  expect send("rig", "PIANO p1 {workshop.grand}") == "OK strings=230"
-  for day in 0..days {
-    for index, string in workshop.strings(workshop.grand) {
-      at = morning(day) + pace * index
-      request = strike_request("{string}", at, string.note, -fall(string, day))
-      expect send("rig", request).starts_with("OK usable")
-    }
-  }
-}
-
-// Returns the report on a grand in which those sections fall overnight.
-fn report_after_fall(sections: Str, cents: F64, pace: Duration = 10s) -> Text {
-  loose = workshop.strings(sections)
-  sweep_grand(2, (string, day) => if loose.has(string) { cents * F64(day) } else { 0.0 }, pace)
-  send("inspector", "REPORT p1")
 }
 
 // The strings that a report lists under that word.
@@ -352,7 +322,8 @@ fn listed_as(word: Str, report: Str) -> List<StringId> {
 
 test "three loose notes fail a grand" {
   with_server(() => {
-    expect report_after_fall("C6-D6:3", 4.0).lines()[1..3] == [
+    grand.let_fall("C6-D6:3", 4.0)
+    expect send("inspector", "REPORT p1").lines()[1..3] == [
       "verdict failed slipping=9 rough=0 unmeasured=0 unjudged=0 unchecked=0",
       "slipping C6.1 fell=4.00 neighbors_fell=0.00 days=1.0",
     ]
@@ -361,7 +332,8 @@ test "three loose notes fail a grand" {
 
 test "a slow rig leaves three loose notes unjudged" {
   with_server(() => {
-    report = report_after_fall("C6-D6:3", 4.0, pace: 60s)
+    Piano { ..grand, pace: 60s }.let_fall("C6-D6:3", 4.0)
+    report = send("inspector", "REPORT p1")
     expect report.lines()[1].starts_with("verdict incomplete ")
     expect listed_as("unjudged", report) == workshop.strings("C6-D6:3")
   })
@@ -370,27 +342,33 @@ test "a slow rig leaves three loose notes unjudged" {
 test "a run of six notes is found, even at the end of the keyboard" {
   run = each("C6-F6:3", "G7-C8:3")
   with_server(() => {
-    expect listed_as("slipping", report_after_fall(run, 5.0)) == workshop.strings(run)
+    grand.let_fall(run, 5.0)
+    expect listed_as("slipping", send("inspector", "REPORT p1")) == workshop.strings(run)
   })
 }
 
 test "a grand passes if a run falls just two cents, or is seven notes or more" {
   (run, cents) = each(("C6-D6:3", 2.0), ("C6-F#6:3", 5.0), ("B2-C8:3", 3.0))
-  with_server(() => { expect report_after_fall(run, cents) == clean_report })
+  with_server(() => {
+    grand.let_fall(run, cents)
+    expect send("inspector", "REPORT p1") == clean_report
+  })
 }
 
 test "no string is blamed or doubted when the bass falls as one" {
   with_server(() => {
-    report = report_after_fall("A0-E1:1 F1-A#2:2", 3.0)
+    grand.let_fall("A0-E1:1 F1-A#2:2", 3.0)
+    report = send("inspector", "REPORT p1")
     expect report.contains(" slipping=0 ") and report.contains(" unmeasured=0 unjudged=0 ")
   })
 }
 
 test "a sound grand passes once a strike of the wrong key is withdrawn" {
   with_server(() => {
-    sweep_grand(3, (_, _) => 0.0)
+    list_piano(grand.sections)
+    for day in 0..3 { grand.sweep(day, _ => 0.0) }
     at = morning(0) + 10s * 83 - 5s  // The sweep reaches C4.1 after 83 strings.
-    wrong = strike_request("C4.1", at, note: 61)
+    wrong = strike_request("C4.1", at, grand.tuning.peaks(61))
     first_reply = send("rig", wrong)
     expect send("inspector", "REPORT p1") == """
       OK lines=2
@@ -407,7 +385,7 @@ test "a sound grand passes once a strike of the wrong key is withdrawn" {
     // Nothing brings it back.
     expect send("inspector", "WITHDRAW p1 C4.1 {at}") == "OK"
     expect send("rig", wrong) == first_reply
-    expect send("rig", strike_request("C4.1", at, note: 60)) == "ERR conflict"
+    expect send("rig", strike_request("C4.1", at, grand.tuning.peaks(60))) == "ERR conflict"
     cut_power_and_restart()
     expect send("after", "REPORT p1") == clean_report
     expect send("after", "HISTORY p1 C4.1") == history
@@ -416,7 +394,11 @@ test "a sound grand passes once a strike of the wrong key is withdrawn" {
 
 test "a string that's really slipping is still found by the strikes that are left" {
   with_server(() => {
-    sweep_grand(3, (string, day) => if "{string}" == "C4.2" { 3.0 * F64(day) } else { 0.0 })
+    list_piano(grand.sections)
+    for day in 0..3 {
+      grand.sweep(day, name => if name == "C4.2" { -3.0 * F64(day) } else { 0.0 })
+    }
+
     beats = send("inspector", "BEATS p1")
     expect send("inspector", "WITHDRAW p1 C4.2 {morning(0) + 10s * 84}") == "OK"
     expect send("inspector", "REPORT p1").lines()[2]
@@ -511,7 +493,7 @@ data Sent { string: StringId, at: Moment, request: Text, reply: Text, is_withdra
 
 // Picks one of a few strings and times, so that requests often meet.
 fn any_strike(edit rng: random.Rng) -> (StringId, Moment) {
-  (workshop.strings(small_list)[rng.below(6)], morning(rng.below(3)) + 1m * rng.below(2))
+  (workshop.strings(small.sections)[rng.below(6)], morning(rng.below(3)) + 1m * rng.below(2))
 }
 
 // Sends a strike that may be flat, of the wrong key or unusable, or else repeats an earlier one.
@@ -523,7 +505,7 @@ fn strike_at_random(edit sent: List<Sent>, edit rng: random.Rng) {
   }
 
   note = string.note + [0, 0, 0, 0, 1, 5][rng.below(6)]
-  request = strike_request("{string}", at, note, -3.0 * F64(rng.below(3)))
+  request = strike_request("{string}", at, Tuning.by_ear.peaks(note, -3.0 * F64(rng.below(3))))
   sent.push(Sent { string, at, request, reply: send("rig", request) })
 }
 
@@ -552,8 +534,8 @@ fn hundredths(strike: Sent) -> Int? {
   (try strike.reply.cut_text(" cents=").1).cut(' ').0.replace(".", "").to_int()
 }
 
-// A slow model of what a strike's line gains in a history. The strikes may be in any order.
-fn expected_gain(strike: Sent, strikes: [Sent], retunings: [Moment]) -> Text {
+// A slow model of the fall on a strike's line of a history. The strikes may be in any order.
+fn expected_fall(strike: Sent, strikes: [Sent], retunings: [Moment]) -> Text {
   end = hundredths(strike) else return ""
   starts = strikes.filter(other => {
     hundredths(other) is not none
@@ -573,7 +555,7 @@ test "a piano is judged as if its withdrawn strikes were never sent, but keeps t
     sign_in(["rig", "inspector"])
     retuned_at = morning(rng.between(-1, 2))
     for serial in ["p1", "twin"] {
-      expect send("rig", "PIANO {serial} {small_list}") == "OK strings=6"
+      expect send("rig", "PIANO {serial} {small.sections}") == "OK strings=6"
       expect send("rig", "RETUNE {serial} {retuned_at} G4.1") == "OK"
     }
 
@@ -592,14 +574,14 @@ test "a piano is judged as if its withdrawn strikes were never sent, but keeps t
     expect send("inspector", "REPORT p1") == send("inspector", "REPORT twin")
     expect send("inspector", "BEATS p1") == send("inspector", "BEATS twin")
     expect send("inspector", "WORK p1") == send("inspector", "WORK twin")
-    for string in workshop.strings(small_list) {
+    for string in workshop.strings(small.sections) {
       strikes = sent.filter(strike => strike.string == string).sorted_by(strike => strike.at)
       history = send("inspector", "HISTORY p1 {string}")
       expect history.lines().size == 1 + strikes.size
       for index, strike in strikes {
         line = history.lines()[1 + index]
-        gain = expected_gain(strike, strikes, if "{string}" == "G4.1" { [retuned_at] } else { [] })
-        expect line.starts_with("{strike.at} {strike.reply.trim_prefix("OK ")}{gain} peaks=")
+        fall = expected_fall(strike, strikes, if "{string}" == "G4.1" { [retuned_at] } else { [] })
+        expect line.starts_with("{strike.at} {strike.reply.trim_prefix("OK ")}{fall} peaks=")
         expect line.ends_with(" withdrawn") == strike.is_withdrawn
       }
     }
@@ -614,28 +596,28 @@ test "the demo's history shows its falls, after a restart too, and changes nothi
     expect history.lines()[2]
       == "2027-01-05T08:00:30.000Z usable hz=437.47 cents=-9.99 stiffness=0.00069910 partials=4"
         + " strays=2 fell=9.99 days=1.0 peaks=60,437.47,875.85,1100,1316.07,1759.02"
-    expect gains_in(history) == ["", "fell=9.99 days=1.0"]
+    expect falls_in(history) == ["", "fell=9.99 days=1.0"]
     cut_power_and_restart()
     expect send("after", "HISTORY demo A4.1") == history
-    expect gains_in(send("after", "HISTORY demo D4.1")) == ["", "fell=4.01 days=1.0"]
+    expect falls_in(send("after", "HISTORY demo D4.1")) == ["", "fell=4.01 days=1.0"]
     expect send("after", "REPORT demo") == report and send("after", "WORK demo") == list
   })
 }
 
 // What each line of a history has between its fit and its peaks.
-fn gains_in(history: Str) -> List<Text> {
+fn falls_in(history: Str) -> List<Text> {
   history.lines()[1..].map(line => {
     words = line.cut_text(" peaks=").0.words().list()
     words[if words[1] == "usable" { 7 } else { 2 }..].join(" ")
   })
 }
 
-fn a4_gains() -> List<Text> { gains_in(send("tuner", "HISTORY p1 A4.1")) }
+fn a4_falls() -> List<Text> { falls_in(send("tuner", "HISTORY p1 A4.1")) }
 
 // Each strike is a time since the first morning, and a pitch in cents.
 fn strike_a4(strikes: [(Duration, F64)]) {
   for (time, cents) in strikes {
-    strike_even(StringId { note: 69, position: 1 }, morning(0) + time, cents, 0.0007)
+    strike("A4.1", morning(0) + time, workshop.partials(69, cents, 0.0007, 10))
   }
 }
 
@@ -645,7 +627,7 @@ test "a history shows a string settling, in whichever order its strikes arrived"
   with_server(() => {
     list_piano("A4:1")
     if is_newest_first { strike_a4(strikes.reversed()) } else { strike_a4(strikes) }
-    expect a4_gains() == [
+    expect a4_falls() == [
       "",
       "fell=4.00 days=1.0",
       "fell=2.00 days=1.0",
@@ -659,7 +641,7 @@ test "a fall takes 12 hours, to the second" {
   with_server(() => {
     list_piano("A4:1")
     strike_a4([(0h, 0.0), (12h - 1s, -1.0), (12h, -2.0), (24h, -3.0)])
-    expect a4_gains() == ["", "", "fell=2.00 days=0.5", "fell=1.00 days=0.5"]
+    expect a4_falls() == ["", "", "fell=2.00 days=0.5", "fell=1.00 days=0.5"]
   })
 }
 
@@ -667,7 +649,7 @@ test "a second strike in one sweep is compared with the day before" {
   with_server(() => {
     list_piano("A4:1")
     strike_a4([(0h, 0.0), (24h, -3.0), (24h + 1m, -3.2), (48h, -5.0)])
-    expect a4_gains() == ["", "fell=3.00 days=1.0", "fell=3.20 days=1.0", "fell=1.80 days=1.0"]
+    expect a4_falls() == ["", "fell=3.00 days=1.0", "fell=3.20 days=1.0", "fell=1.80 days=1.0"]
   })
 }
 
@@ -676,7 +658,7 @@ test "a fall passes over an unusable strike" {
     list_piano("A4:1")
     strike_a4([(0h, 0.0), (48h, -5.0)])
     expect send("rig", "STRIKE p1 A4.1 {morning(1)}") == "OK unusable"
-    expect a4_gains() == ["", "", "fell=5.00 days=2.0"]
+    expect a4_falls() == ["", "", "fell=5.00 days=2.0"]
   })
 }
 
@@ -684,12 +666,12 @@ test "a fall passes over a withdrawn strike" {
   with_server(() => {
     list_piano("A4:1")
     strike_a4([(0h, 0.0), (24h, 100.0), (48h, -2.0)])
-    expect a4_gains() == ["", "fell=-100.00 days=1.0", "fell=102.00 days=1.0"]
+    expect a4_falls() == ["", "fell=-100.00 days=1.0", "fell=102.00 days=1.0"]
     expect send("tuner", "WITHDRAW p1 A4.1 {morning(1)}") == "OK"
-    expect a4_gains() == ["", "", "fell=2.00 days=2.0"]
+    expect a4_falls() == ["", "", "fell=2.00 days=2.0"]
     expect send("tuner", "HISTORY p1 A4.1").lines()[2].ends_with(" withdrawn")
     expect send("tuner", "WITHDRAW p1 A4.1 {morning(0)}") == "OK"
-    expect a4_gains() == ["", "", ""]
+    expect a4_falls() == ["", "", ""]
   })
 }
 
@@ -697,7 +679,7 @@ test "the longest history has a fall on every line but the first" {
   with_server(() => {
     list_piano("A4:1")
     strike_a4(List.filled_by(400, day => (24h * (day - 400), -0.1 * F64(day))))
-    expect a4_gains()[0] == "" and a4_gains()[1..] == List.filled(399, "fell=0.10 days=1.0")
+    expect a4_falls()[0] == "" and a4_falls()[1..] == List.filled(399, "fell=0.10 days=1.0")
   })
 }
 
@@ -713,7 +695,7 @@ test "no fall is shown across any of a string's retunings, but those between the
 
     expect send("tuner", "RETUNE p1 {morning(0) + 100h} A4.2") == "OK"
     cut_power_and_restart()
-    expect gains_in(send("after", "HISTORY p1 A4.1"))
+    expect falls_in(send("after", "HISTORY p1 A4.1"))
       == ["", "fell=8.00 days=1.0", "", "fell=4.00 days=1.0", "", "fell=1.00 days=1.0"]
   })
 }
@@ -724,8 +706,8 @@ test "when two tuners report at once, a history heeds them both" {
     strike_a4([(0h, 0.0), (24h, -1.0), (48h, -3.0), (72h, -6.0)])
     replies =
       send_at_once(["RETUNE p1 {morning(2)} ALL", "RETUNE p1 {morning(0)} A4.1", "HISTORY p1 A4.1"])
-    expect replies[..2] == ["OK", "OK"] and gains_in(replies[2])[2] == "fell=2.00 days=1.0"
-    expect a4_gains() == ["", "", "fell=2.00 days=1.0", ""]
+    expect replies[..2] == ["OK", "OK"] and falls_in(replies[2])[2] == "fell=2.00 days=1.0"
+    expect a4_falls() == ["", "", "fell=2.00 days=1.0", ""]
   })
 }
 
@@ -743,14 +725,14 @@ test "a history matches a slow model, whatever arrives in whatever order" (seed:
         if send("tuner", "WITHDRAW p1 A4.1 {at}") == "OK" { strike.is_withdrawn = true }
       } else {
         note = if rng.chance(0.2) { 74 } else { 69 }  // D5 is unusable.
-        request = strike_request("A4.1", at, note, 20.0 * rng.float() - 10.0)
+        request = strike_request("A4.1", at, Tuning.by_ear.peaks(note, 20.0 * rng.float() - 10.0))
         sent.push(Sent { string, at, request, reply: send("rig", request) })
       }
     }
 
-    expect a4_gains() == sent
+    expect a4_falls() == sent
       .sorted_by(strike => strike.at)
-      .map(strike => "{expected_gain(strike, sent, retunings).trim()}")
+      .map(strike => "{expected_fall(strike, sent, retunings).trim()}")
   })
 }
 
@@ -774,23 +756,7 @@ test "the demo's work list is the same when it's asked for again, or after a res
   })
 }
 
-fn list_piano(sections: Str) {
-  sign_in(["rig", "tuner"])
-  expect send("rig", "PIANO p1 {sections}").starts_with("OK strings=")
-}
-
-// Sweeps p1, whose strings are that far from the pitch table. They're equally stiff, so a grand at
-// 0 cents has every pair within half its tolerance.
-fn sweep_even(sections: Str, day: Int, cents: fn(Str) -> F64, pace: Duration = 10s) {
-  for index, string in workshop.strings(sections) {
-    strike_even(string, morning(day) + pace * index, cents("{string}"), 0.0001)
-  }
-}
-
-fn strike_even(string: StringId, at: Moment, cents: F64, stiffness: F64) {
-  peaks = workshop.partials(string.note, cents, stiffness, 10).map(hz => hz.to_fixed(6)).join(" ")
-  expect send("rig", "STRIKE p1 {string} {at} {peaks}").starts_with("OK usable")
-}
+const even_grand = Piano { ..grand, tuning: :even }
 
 fn work_lines() -> List<Text> {
   lines = send("tuner", "WORK p1").lines().map(line => "{line}")
@@ -798,24 +764,16 @@ fn work_lines() -> List<Text> {
   copy lines[1..]
 }
 
-// Lists p1 as a grand, in which those sections fall between two sweeps.
-fn let_fall(sections: Str, cents: F64) {
-  loose = workshop.strings(sections).map(string => "{string}")
-  list_piano(workshop.grand)
-  sweep_even(workshop.grand, 0, _ => 0.0)
-  sweep_even(workshop.grand, 1, name => if loose.has(name) { -cents } else { 0.0 })
-}
-
 test "a grand that falls as one needs no work" {
   with_server(() => {
-    let_fall(workshop.grand, 40.0)
+    even_grand.let_fall(even_grand.sections, 40.0)
     expect work_lines() == ["work repair=0 move=0 stuck=0 unchecked=0"]
   })
 }
 
 test "loose strings that aren't rough yet are repaired, and not moved" {
   with_server(() => {
-    let_fall("C6-D6:3", 2.5)
+    even_grand.let_fall("C6-D6:3", 2.5)
     expect work_lines()[0] == "work repair=9 move=0 stuck=0 unchecked=0"
     expect work_lines()[1..] == workshop.strings("C6-D6:3").map(string => "repair {string}")
   })
@@ -823,9 +781,9 @@ test "loose strings that aren't rough yet are repaired, and not moved" {
 
 test "a grand with one flat string passes after the tuner's round" {
   with_server(() => {
-    list_piano(workshop.grand)
-    sweep_even(workshop.grand, 0, _ => 0.0)
-    sweep_even(workshop.grand, 1, name => if name == "C4.2" { -9.0 } else { 0.0 })
+    list_piano(even_grand.sections)
+    even_grand.sweep(0, _ => 0.0)
+    even_grand.sweep(1, name => if name == "C4.2" { -9.0 } else { 0.0 })
     [counts, repair, move] = work_lines() else panic("there should be three lines")
     expect counts == "work repair=1 move=1 stuck=0 unchecked=0" and repair == "repair C4.2"
     cents = move.strip_prefix("move C4.2 cents=")?.to_float() else panic("C4.2 should move")
@@ -834,7 +792,7 @@ test "a grand with one flat string passes after the tuner's round" {
     expect send("tuner", "RETUNE p1 {morning(1) + 3h} C4.2") == "OK"
     expect work_lines() == ["work repair=0 move=0 stuck=0 unchecked=9"]
     for day in [2, 3] {
-      sweep_even(workshop.grand, day, name => if name == "C4.2" { cents - 9.0 } else { 0.0 })
+      even_grand.sweep(day, name => if name == "C4.2" { cents - 9.0 } else { 0.0 })
     }
 
     expect send("tuner", "REPORT p1") == clean_report
@@ -843,9 +801,9 @@ test "a grand with one flat string passes after the tuner's round" {
 
 test "a string with no rough pair follows one that has to move" {
   with_server(() => {
-    octaves = "F4:1 F5:1 F6:1 F7:1"
-    list_piano(octaves)
-    sweep_even(octaves, 0, name => if name is "F6.1" | "F7.1" { -9.0 } else { 0.0 })
+    octaves = Piano { sections: "F4:1 F5:1 F6:1 F7:1", tuning: :even }
+    list_piano(octaves.sections)
+    octaves.sweep(0, name => if name is "F6.1" | "F7.1" { -9.0 } else { 0.0 })
     expect work_lines() == [
       "work repair=0 move=2 stuck=0 unchecked=0",
       "move F6.1 cents=9.26",
@@ -857,16 +815,18 @@ test "a string with no rough pair follows one that has to move" {
 test "of a rough unison, the string that disagrees with the octave moves" {
   (cents, move) = each((-3.0, "move A4.1 cents=3.00"), (3.0, "move A4.1 cents=-3.00"))
   with_server(() => {
-    list_piano("A4:2 A5:1")
-    sweep_even("A4:2 A5:1", 0, name => if name == "A4.1" { cents } else { 0.0 })
+    piano = Piano { sections: "A4:2 A5:1", tuning: :even }
+    list_piano(piano.sections)
+    piano.sweep(0, name => if name == "A4.1" { cents } else { 0.0 })
     expect work_lines() == ["work repair=0 move=1 stuck=0 unchecked=0", move]
   })
 }
 
 test "nothing moves for an error that the piano's movement could explain" {
   with_server(() => {
-    list_piano("A4:2 A5:1")
-    sweep_even("A4:2 A5:1", 0, name => if name == "A4.1" { -3.0 } else { 0.0 }, pace: 10m)
+    piano = Piano { sections: "A4:2 A5:1", tuning: :even, pace: 10m }
+    list_piano(piano.sections)
+    piano.sweep(0, name => if name == "A4.1" { -3.0 } else { 0.0 })
     expect work_lines() == ["work repair=0 move=0 stuck=0 unchecked=1"]
   })
 }
@@ -877,7 +837,8 @@ test "a unison of unequal stiffness is stuck, and the rest is still tuned" {
     for index, string in workshop.strings("A2:2 A4:2") {
       cents = if "{string}" == "A4.2" { 5.0 } else { 0.0 }
       stiffness = if "{string}" == "A2.2" { 0.0002 } else { 0.0001 }
-      strike_even(string, morning(0) + 10s * index, cents, stiffness)
+      peaks = workshop.partials(string.note, cents, stiffness, 10)
+      strike("{string}", morning(0) + 10s * index, peaks)
     }
 
     expect work_lines() == [
@@ -890,9 +851,10 @@ test "a unison of unequal stiffness is stuck, and the rest is still tuned" {
 
 test "a slipping string is the one to move, until the strike that shows its slip is withdrawn" {
   with_server(() => {
-    list_piano("A4:2 A#4:3")
+    piano = Piano { sections: "A4:2 A#4:3", tuning: :even }
+    list_piano(piano.sections)
     for day, cents in [5.0, -3.0] {
-      sweep_even("A4:2 A#4:3", day, name => if name == "A4.1" { cents } else { 0.0 })
+      piano.sweep(day, name => if name == "A4.1" { cents } else { 0.0 })
     }
 
     expect work_lines()
@@ -915,11 +877,10 @@ test "a work list that's asked for during a retuning sees all of it or none" {
 
 test "a report counts and lists every kind of finding at once" {
   with_server(() => {
-    sign_in(["rig", "inspector", "tuner"])
-    expect send("rig", "PIANO p1 {small_list} A#4:1 B4-C5:2") == "OK strings=11"
-    sweep(morning(0), _ => 0.0)
+    list_piano("{small.sections} A#4:1 B4-C5:2")
+    small.sweep(0, _ => 0.0)
     expect send("tuner", "RETUNE p1 {morning(0) + 1h} G4.1 A4.1") == "OK"
-    sweep(morning(1), string => if "{string}" is "G4.1" | "A4.2" { -5.0 } else { 0.0 })
+    small.sweep(1, name => if name is "G4.1" | "A4.2" { -5.0 } else { 0.0 })
     expect send("inspector", "REPORT p1") == """
       OK lines=16
       verdict failed slipping=1 rough=2 unmeasured=5 unjudged=4 unchecked=3
@@ -944,12 +905,11 @@ test "a report counts and lists every kind of finding at once" {
 
 test "whatever fails, a retuning is recorded for all of its strings or for none" {
   with_server(() => {
-    sign_in(["rig"])
-    expect send("rig", "PIANO p1 {small_list}") == "OK strings=6"
-    sweep(morning(0), _ => 0.0)
+    list_piano(small.sections)
+    small.sweep(0, _ => 0.0)
     reply = simulate(() => send("rig", "RETUNE p1 {morning(1)} ALL"))
-    sign_in(["inspector"])
-    report = send("inspector", "REPORT p1")
+    sign_in(["checker"])
+    report = send("checker", "REPORT p1")
     expect report.contains(" unmeasured=6 ")
       or (report.contains(" unmeasured=0 ") and reply != "OK")
   })
@@ -957,8 +917,7 @@ test "whatever fails, a retuning is recorded for all of its strings or for none"
 
 test "when a rig and two tuners report at once, the times decide and not the order" {
   with_server(() => {
-    sign_in(["rig", "inspector"])
-    expect send("rig", "PIANO p1 A4:1") == "OK strings=1"
+    list_piano("A4:1")
     replies = send_at_once([
       "RETUNE p1 {morning(2)} ALL",
       "STRIKE p1 A4.1 {morning(1)} {a4_peaks}",
@@ -971,13 +930,12 @@ test "when a rig and two tuners report at once, the times decide and not the ord
 
 test "whatever fails, a confirmed strike is kept, and a retry doesn't add a second" {
   with_server(() => {
-    sign_in(["rig"])
-    expect send("rig", "PIANO p1 A0-C8:1") == "OK strings=88"
+    list_piano("A0-C8:1")
     request = "STRIKE p1 A4.1 2027-02-01T08:00:00Z {a4_peaks}"
     reply = simulate(() => send("rig", request))
-    sign_in(["inspector", "retry"])
+    sign_in(["checker", "retry"])
     if reply == "OK {a4_fit}" {
-      expect send("inspector", "HISTORY p1 A4.1").starts_with("OK lines=1\n")
+      expect send("checker", "HISTORY p1 A4.1").starts_with("OK lines=1\n")
     }
 
     expect send("retry", request) == "OK {a4_fit}"
@@ -1008,8 +966,7 @@ test "a line that isn't a command, or is too long, closes the connection" {
 
 test "a shutdown doesn't wait for an idle client" {
   with_server(() => {
-    sign_in(["rig"])
-    expect send("rig", "PIANO p1 A0-C8:1") == "OK strings=88"
+    list_piano("A0-C8:1")
     since = checkpoint()
     send_sigterm()
     expect since.exit_codes() == [0]
