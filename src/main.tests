@@ -6,51 +6,16 @@ import ./fitting { Measurement }
 import ./state { Strike }
 import ./workshop { morning }
 import ./protocol
-import ./scenes/rig { Piano, Tuning, grand, list_piano, small, strike, strike_request }
+import ./scenes/demo { run_demo }
+import ./scenes/reading { clean_report, falls_in, listed_as, withdrawn_in }
+import ./scenes/rig {
+  Piano, Tuning, a4_fit, a4_peaks, grand, list_piano, small, strike, strike_request,
+}
 import ./scenes/server {
   cut_power_and_restart, send, send_at_once, sign_in, with_program, with_server,
 }
 
 with scenarios
-
-test "a piano's list is kept through a power failure, and can be repeated but not changed" {
-  with_server(() => {
-    sign_in(["before"])
-    expect send("before", "PIANO p1 A0-E1:1 F1-A#2:2 B2-C8:3") == "OK strings=230"
-    cut_power_and_restart()
-    expect send("after", "PIANO p1 A0-C8:1") == "ERR conflict"
-    expect send("after", "PIANO p1 B2-C8:3 A0-E1:1 F1-A#2:2") == "OK strings=230"
-  })
-}
-
-test "a list's reply counts its strings" {
-  (sections, count) =
-    each(("A4:1", 1), ("A4:2", 2), ("G4-A4:2", 6), ("G4-A4:2 A#4:1 B4-C5:2", 11), ("A0-C8:1", 88))
-  with_server(() => {
-    sign_in(["rig"])
-    expect send("rig", "PIANO p1 {sections}") == "OK strings={count}"
-  })
-}
-
-test "a bad list is refused, and the connection stays open" {
-  with_server(() => {
-    sign_in(["rig"])
-    expect send("rig", "PIANO p1") == "ERR bad_arguments"
-    expect send("rig", "PIANO p/1 A0-C8:1") == "ERR bad_serial"
-    expect send("rig", "PIANO p1 A0-C8") == "ERR bad_section"
-    expect send("rig", "PIANO p1 A0-C4:1 C4-C8:3") == "ERR repeated_string"
-  })
-}
-
-test "when two clients give one piano different lists at once, only one succeeds" {
-  with_server(() => {
-    replies = send_at_once(["PIANO p1 C4-B4:1", "PIANO p1 C5-B5:1"])
-    expect replies.sorted() == ["ERR conflict", "OK strings=12"]
-  })
-}
-
-const a4_peaks = "60 440 880.923 1323.688 1769.209"
-const a4_fit = "usable hz=440.00 cents=0.00 stiffness=0.00069995 partials=4 strays=1"
 
 test "strikes are fitted, and are kept once each in the order of their times" {
   with_server(() => {
@@ -282,9 +247,6 @@ test "beats are predicted from the latest strikes, until a string is retuned" {
   })
 }
 
-const clean_report =
-  "OK lines=1\nverdict passed slipping=0 rough=0 unmeasured=0 unjudged=0 unchecked=0"
-
 test "a loose string fails a sinking piano, which passes once it's retuned and seen to hold" {
   with_server(() => {
     list_piano(small.sections)
@@ -310,13 +272,6 @@ test "a loose string fails a sinking piano, which passes once it's retuned and s
     small.sweep(3, _ => -25.0)
     cut_power_and_restart()
     expect send("after", "REPORT p1") == clean_report
-  })
-}
-
-// The strings that a report lists under that word.
-fn listed_as(word: Str, report: Str) -> List<StringId> {
-  report.lines().filter_map(line => {
-    keyboard.read_string((try line.strip_prefix("{word} ")).cut(' ').0)
   })
 }
 
@@ -379,8 +334,7 @@ test "a sound grand passes once a strike of the wrong key is withdrawn" {
     expect send("inspector", "WITHDRAW p1 C4.1 {at}") == "OK"
     expect send("inspector", "REPORT p1") == clean_report
     history = send("inspector", "HISTORY p1 C4.1")
-    expect history.lines()[1..].map(line => line.ends_with(" withdrawn"))
-      == [true, false, false, false]
+    expect withdrawn_in(history) == [true, false, false, false]
 
     // Nothing brings it back.
     expect send("inspector", "WITHDRAW p1 C4.1 {at}") == "OK"
@@ -405,24 +359,6 @@ test "a string that's really slipping is still found by the strikes that are lef
       == "slipping C4.2 fell=3.00 neighbors_fell=0.00 days=1.0"
     expect send("inspector", "BEATS p1") == beats
   })
-}
-
-// Runs README.md's session, and returns its report.
-fn run_demo() -> Text {
-  sign_in(["rig", "inspector"])
-  requests = """
-    PIANO demo D4:3 A4:1
-    STRIKE demo D4.1 2027-01-04T08:00:00Z 293.66 587.68 882.39 1178.16
-    STRIKE demo D4.2 2027-01-04T08:00:10Z 293.66 587.68 882.39 1178.16
-    STRIKE demo D4.3 2027-01-04T08:00:20Z 293.66 587.68 882.39 1178.16
-    STRIKE demo A4.1 2027-01-04T08:00:30Z 440.00 880.92 1323.69 1769.21
-    STRIKE demo D4.1 2027-01-05T08:00:00Z 292.98 586.32 880.35 1175.44
-    STRIKE demo D4.2 2027-01-05T08:00:10Z 292.98 586.32 880.35 1175.44
-    STRIKE demo D4.3 2027-01-05T08:00:20Z 292.98 586.32 880.35 1175.44
-    STRIKE demo A4.1 2027-01-05T08:00:30Z 60 437.47 875.85 1100 1316.07 1759.02
-    """
-  for request in requests.lines() { expect send("rig", request).starts_with("OK ") }
-  send("inspector", "REPORT demo")
 }
 
 test "a withdrawn strike doesn't count as a neighbor's" {
@@ -455,19 +391,18 @@ test "a bad withdrawal is refused, and the report is unchanged" {
   })
 }
 
-fn withdrawn_lines(connection: Str) -> List<Bool> {
-  send(connection, "HISTORY demo A4.1").lines()[1..].map(line => line.ends_with(" withdrawn"))
-}
-
 test "whatever fails, a confirmed withdrawal is kept, and a retry is safe" {
   with_server(() => {
     _ = run_demo()
     request = "WITHDRAW demo A4.1 2027-01-04T08:00:30Z"
     reply = simulate(() => send("inspector", request))
     cut_power_and_restart()
-    if reply == "OK" { expect withdrawn_lines("after") == [true, false] }
+    if reply == "OK" {
+      expect withdrawn_in(send("after", "HISTORY demo A4.1")) == [true, false]
+    }
+
     expect send("after", request) == "OK"
-    expect withdrawn_lines("after") == [true, false]
+    expect withdrawn_in(send("after", "HISTORY demo A4.1")) == [true, false]
   })
 }
 
@@ -484,7 +419,7 @@ test "when inspectors withdraw while rigs strike, the newest stands and no withd
       and replies[1].starts_with("OK usable ")
       and replies[3] == "OK unusable"
     expect replies[2] is "OK" | "ERR newest_strike"
-    expect withdrawn_lines("inspector") == [true, replies[2] == "OK", false]
+    expect withdrawn_in(send("inspector", "HISTORY demo A4.1")) == [true, replies[2] == "OK", false]
   })
 }
 
@@ -601,14 +536,6 @@ test "the demo's history shows its falls, after a restart too, and changes nothi
     expect send("after", "HISTORY demo A4.1") == history
     expect falls_in(send("after", "HISTORY demo D4.1")) == ["", "fell=4.01 days=1.0"]
     expect send("after", "REPORT demo") == report and send("after", "WORK demo") == list
-  })
-}
-
-// What each line of a history has between its fit and its peaks.
-fn falls_in(history: Str) -> List<Text> {
-  history.lines()[1..].map(line => {
-    words = line.cut_text(" peaks=").0.words().list()
-    words[if words[1] == "usable" { 7 } else { 2 }..].join(" ")
   })
 }
 
