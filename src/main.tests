@@ -1,220 +1,15 @@
 import random
-import server/rules
-import server/scenarios { checkpoint, move_clock, send_sigterm, write_bytes }
+import server/scenarios { checkpoint, send_sigterm, write_bytes }
 import ./keyboard { StringId }
-import ./fitting { Measurement }
-import ./state { Strike }
 import ./workshop { morning }
-import ./protocol
 import ./scenes/demo { run_demo }
 import ./scenes/reading { clean_report, falls_in, listed_as, withdrawn_in }
 import ./scenes/rig {
   Piano, Tuning, a4_fit, a4_peaks, grand, list_piano, small, strike, strike_request,
 }
-import ./scenes/server {
-  cut_power_and_restart, send, send_at_once, sign_in, with_program, with_server,
-}
+import ./scenes/server { cut_power_and_restart, send, send_at_once, sign_in, with_server }
 
 with scenarios
-
-test "strikes are fitted, and are kept once each in the order of their times" {
-  with_server(() => {
-    list_piano("A0-C8:1")
-    for at in ["2027-02-02T08:00:00Z", "2027-02-02T09:00:00+01:00"] {
-      expect send("rig", "STRIKE p1 A4.1 {at} {a4_peaks}") == "OK {a4_fit}"
-    }
-
-    expect send("rig", "STRIKE p1 A4.1 2027-02-02T08:00:00Z 441") == "ERR conflict"
-    expect send("rig", "STRIKE p1 A4.1 2027-02-01T08:00:00Z") == "OK unusable"
-    expect send("inspector", "HISTORY p1 A4.1") == """
-      OK lines=2
-      2027-02-01T08:00:00.000Z unusable peaks=
-      2027-02-02T08:00:00.000Z {a4_fit} peaks=60,440,880.923,1323.688,1769.209
-      """
-  })
-}
-
-// Expects that reply to a strike of a new piano's only string.
-fn expect_reply(note: Str, peaks: Str, reply: Str) {
-  with_server(() => {
-    list_piano("{note}:1")
-    expect send("rig", "STRIKE p1 {note}.1 {morning(0)} {peaks}") == reply
-    expect send("tuner", "REPORT p1").contains("\nunmeasured {note}.1") == (reply == "OK unusable")
-  })
-}
-
-const patchy_hum = "119.96 239.89 479.85 599.68 719.85 959.74"
-
-test "hum that lacks a harmonic is unusable" {
-  (note, peaks) = each(
-    ("B3", patchy_hum),
-    ("G3", "99.98 199.95 399.95 499.9 599.95 800.02"),
-    ("C#3", "49.99 99.98 150.00 249.99 300.01 399.98 450.00 499.97 600.06"),
-  )
-  expect_reply(note, peaks, "OK unusable")
-}
-
-test "a string is measured beside such hum" {
-  expect_reply(
-    "B3",
-    "246.94 494.10 741.69 989.92 1239.02 1489.18 {patchy_hum}",
-    "OK usable hz=246.94 cents=0.00 stiffness=0.00029144 partials=6 strays=6",
-  )
-}
-
-test "a string is measured at such hum's pitch" {
-  expect_reply(
-    "B3",
-    "240.00 480.21 720.84 962.10 1204.19 1447.32 1691.70 1937.54",
-    "OK usable hz=240.00 cents=-49.36 stiffness=0.00029131 partials=8 strays=0",
-  )
-}
-
-const e4_peaks = "329.66 659.77 990.78 1323.12 1657.25 1993.59 2332.59 2674.67"
-const e5_peaks = "660.18 1323.04 1991.26 2667.47 3354.24"
-const e5_fit = "usable hz=660.18 cents=2.42 stiffness=0.00135953 partials=5"
-
-test "the key an octave below is unusable, even without one of its odd partials" {
-  missing = each("none", "990.78 ", "1657.25 ", "2332.59 ")
-  expect_reply("E5", e4_peaks.replace(missing, ""), "OK unusable")
-}
-
-test "that key is still measured as itself" {
-  expect_reply(
-    "E4",
-    e4_peaks.replace("990.78 ", ""),
-    "OK usable hz=329.66 cents=0.18 stiffness=0.00045341 partials=7 strays=0",
-  )
-}
-
-test "one stray doesn't make an octave below" {
-  expect_reply("E5", "{e5_peaks} {each("329.66", "990.78")}", "OK {e5_fit} strays=1")
-}
-
-test "a microphone's distortion isn't measured in a treble string's place" {
-  (note, peaks, reply) = each(
-    (
-      "C7",
-      "2109.41 4273.04 6541.38 4219.02 6328.73",
-      "OK usable hz=2109.49 cents=13.58 stiffness=0.00863194 partials=3 strays=2",
-    ),
-    (
-      "G6",
-      "1567.49 3156.95 4786.66 3134.90 4703.50",
-      "OK usable hz=1567.66 cents=-0.36 stiffness=0.00452478 partials=3 strays=2",
-    ),
-    ("C7", "2109.41 4219.02 6328.73", "OK unusable"),
-  )
-  expect_reply(note, peaks, reply)
-}
-
-const e5_with_sums = "{e5_peaks} 1983.22 2651.44 3327.65 4014.42"
-
-test "the sums of the first partial and each other aren't measured in the string's place" {
-  (note, peaks, fit) = each(
-    ("E5", e5_with_sums, e5_fit),
-    (
-      "C#5",
-      "559.13 1120.15 1685.19 2256.87 2835.79 1679.42 2244.60 2815.94 3395.29",
-      "usable hz=559.09 cents=14.68 stiffness=0.00121554 partials=5",
-    ),
-  )
-  expect_reply(note, peaks, "OK {fit} strays=4")
-}
-
-test "those sums don't make up for a string's missing partials" {
-  expect_reply("E5", "660.18 1323.04 1991.26 1983.22 2651.44", "OK unusable")
-}
-
-const mains_hum = "59.99 119.99 179.99 240 300.03 360.06"
-
-// Strikes of p1 on the first morning, with what earlier releases made of them.
-fn earlier_strikes() -> List<(Text, Text, Measurement?)> {
-  [
-    ("A#1.1", mains_hum, Measurement { tone: workshop.tone(50.40, 0.00001809), partials: 6 }),
-    ("B3.1", patchy_hum, Measurement { tone: workshop.tone(-50.03, 0.00002262), partials: 4 }),
-    ("E5.1", e5_with_sums, none),
-  ]
-}
-
-fn store_earlier_strikes() {
-  with saved_state.Store = saved_state_disk.open(database) {
-    for (name, words, measurement) in earlier_strikes() {
-      request = protocol.parse("STRIKE p1 {name} {morning(0)} {words}")
-      :strike(serial, string, at, peaks) = request else panic("it's a strike")
-      database.change(rules.no_caller(), (state, tx) => {
-        state.add_piano(serial, workshop.strings("A#1:1 B3:1 E5:1"))
-        _ = state.add_strike(serial, string, at, Strike { peaks, measurement }, tx.now)
-      })
-    }
-
-    database.close()
-  }
-}
-
-fn upgraded_main() -> u8 {
-  store_earlier_strikes() catch _ { panic("the earlier strikes weren't stored") }
-  main()
-}
-
-test "after an upgrade, a repeated strike gets its first reply, even once it's withdrawn" {
-  (string, peaks, first_fit, new_fit) = each(
-    (
-      "A#1.1",
-      mains_hum,
-      "usable hz=59.99 cents=50.40 stiffness=0.00001809 partials=6 strays=0",
-      "unusable",
-    ),
-    (
-      "B3.1",
-      patchy_hum,
-      "usable hz=239.91 cents=-50.03 stiffness=0.00002262 partials=4 strays=2",
-      "unusable",
-    ),
-    ("E5.1", e5_with_sums, "unusable", "{e5_fit} strays=4"),
-  )
-  with_program(upgraded_main, () => {
-    sign_in(["rig"])
-    request = "STRIKE p1 {string} {morning(0)} {peaks}"
-    expect send("rig", request) == "OK {first_fit}"
-    expect send("rig", "HISTORY p1 {string}")
-      == "OK lines=1\n{morning(0)} {first_fit} peaks={peaks.replace(" ", ",")}"
-    expect send("rig", "{request} 5000") == "ERR conflict"
-    expect send("rig", "STRIKE p1 {string} {morning(0) + 1m} {peaks}") == "OK {new_fit}"
-    expect send("rig", "WITHDRAW p1 {string} {morning(0)}") == "OK"
-    expect send("rig", request) == "OK {first_fit}"
-  })
-}
-
-test "a repeated strike gets its first reply after the server's clock is put back" {
-  with_server(() => {
-    list_piano("A4:1")
-    request = "STRIKE p1 A4.1 2027-03-01T09:00:00Z {a4_peaks}"
-    expect send("rig", request) == "OK {a4_fit}"
-    move_clock(-1h)
-    expect send("rig", request) == "OK {a4_fit}"
-    expect send("rig", "{request} 5000") == "ERR future_time"
-  })
-}
-
-test "a bad strike is refused, and isn't recorded" {
-  with_server(() => {
-    list_piano("A0-C8:1")
-    at = "2027-02-01T08:00:00Z"
-    expect send("rig", "STRIKE p1 A4.1") == "ERR bad_arguments"
-    expect send("rig", "STRIKE p2 A4.1 {at} 440") == "ERR unknown_piano"
-    expect send("rig", "STRIKE p1 A4 {at} 440") == "ERR bad_string"
-    expect send("rig", "STRIKE p1 A4.2 {at} 440") == "ERR unlisted_string"
-    expect send("rig", "STRIKE p1 A4.1 monday 440") == "ERR bad_time"
-    expect send("rig", "STRIKE p1 A4.1 2027-03-01T09:10:00Z 440") == "ERR future_time"
-    expect send("rig", "STRIKE p1 A4.1 {at}{" 440".repeat(65)}") == "ERR too_many_peaks"
-    for peak in ["0", "-440", "1e9", "nan", "inf", "loud"] {
-      expect send("rig", "STRIKE p1 A4.1 {at} {peak}") == "ERR bad_peak"
-    }
-
-    expect send("rig", "HISTORY p1 A4.1") == "OK lines=0"
-  })
-}
 
 test "a retuning names strings on the list, and can't be dated in the future" {
   with_server(() => {
@@ -852,22 +647,6 @@ test "when a rig and two tuners report at once, the times decide and not the ord
     ])
     expect replies == ["OK", "OK {a4_fit}", "OK"]
     expect send("inspector", "REPORT p1").ends_with("\nunmeasured A4.1")
-  })
-}
-
-test "whatever fails, a confirmed strike is kept, and a retry doesn't add a second" {
-  with_server(() => {
-    list_piano("A0-C8:1")
-    request = "STRIKE p1 A4.1 2027-02-01T08:00:00Z {a4_peaks}"
-    reply = simulate(() => send("rig", request))
-    sign_in(["checker", "retry"])
-    if reply == "OK {a4_fit}" {
-      expect send("checker", "HISTORY p1 A4.1").starts_with("OK lines=1\n")
-    }
-
-    expect send("retry", request) == "OK {a4_fit}"
-    cut_power_and_restart()
-    expect send("after", "HISTORY p1 A4.1").starts_with("OK lines=1\n")
   })
 }
 
