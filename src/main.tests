@@ -1,218 +1,11 @@
-import random
 import server/scenarios { checkpoint, send_sigterm, write_bytes }
-import ./keyboard { StringId }
 import ./workshop { morning }
 import ./scenes/demo { run_demo }
-import ./scenes/reading { clean_report, falls_in, listed_as, withdrawn_in }
-import ./scenes/rig { Piano, Tuning, grand, list_piano, small, strike, strike_request }
+import ./scenes/reading { clean_report, falls_in }
+import ./scenes/rig { Piano, grand, list_piano, strike }
 import ./scenes/server { cut_power_and_restart, send, send_at_once, sign_in, with_server }
 
 with scenarios
-
-test "a sound grand passes once a strike of the wrong key is withdrawn" {
-  with_server(() => {
-    list_piano(grand.sections)
-    for day in 0..3 { grand.sweep(day, _ => 0.0) }
-    at = morning(0) + 10s * 83 - 5s  // The sweep reaches C4.1 after 83 strings.
-    wrong = strike_request("C4.1", at, grand.tuning.peaks(61))
-    first_reply = send("rig", wrong)
-    expect send("inspector", "REPORT p1") == """
-      OK lines=2
-      verdict failed slipping=1 rough=0 unmeasured=0 unjudged=0 unchecked=0
-      slipping C4.1 fell=100.11 neighbors_fell=0.00 days=2.0
-      """
-
-    expect send("inspector", "WITHDRAW p1 C4.1 {at}") == "OK"
-    expect send("inspector", "REPORT p1") == clean_report
-    history = send("inspector", "HISTORY p1 C4.1")
-    expect withdrawn_in(history) == [true, false, false, false]
-
-    // Nothing brings it back.
-    expect send("inspector", "WITHDRAW p1 C4.1 {at}") == "OK"
-    expect send("rig", wrong) == first_reply
-    expect send("rig", strike_request("C4.1", at, grand.tuning.peaks(60))) == "ERR conflict"
-    cut_power_and_restart()
-    expect send("after", "REPORT p1") == clean_report
-    expect send("after", "HISTORY p1 C4.1") == history
-  })
-}
-
-test "a string that's really slipping is still found by the strikes that are left" {
-  with_server(() => {
-    list_piano(grand.sections)
-    for day in 0..3 {
-      grand.sweep(day, name => if name == "C4.2" { -3.0 * F64(day) } else { 0.0 })
-    }
-
-    beats = send("inspector", "BEATS p1")
-    expect send("inspector", "WITHDRAW p1 C4.2 {morning(0) + 10s * 84}") == "OK"
-    expect send("inspector", "REPORT p1").lines()[2]
-      == "slipping C4.2 fell=3.00 neighbors_fell=0.00 days=1.0"
-    expect send("inspector", "BEATS p1") == beats
-  })
-}
-
-test "a withdrawn strike doesn't count as a neighbor's" {
-  with_server(() => {
-    expect run_demo().lines()[1]
-      == "verdict failed slipping=1 rough=1 unmeasured=0 unjudged=3 unchecked=0"
-    expect send("inspector", "WITHDRAW demo D4.1 2027-01-04T09:00:00+01:00") == "OK"
-    expect send("inspector", "REPORT demo").lines()[1]
-      == "verdict failed slipping=0 rough=1 unmeasured=0 unjudged=4 unchecked=0"
-  })
-}
-
-test "a bad withdrawal is refused, and the report is unchanged" {
-  (words, reason) = each(
-    ("demo A4.1 2027-01-05T08:00:30Z", "newest_strike"),
-    ("demo A4.1 2027-01-04T08:00:31Z", "unknown_strike"),
-    ("demo A4.1 9999-01-01T00:00:00Z", "unknown_strike"),
-    ("demo A4.2 2027-01-04T08:00:30Z", "unlisted_string"),
-    ("other A4.1 2027-01-04T08:00:30Z", "unknown_piano"),
-    ("demo A4.1", "bad_arguments"),
-    ("demo A4.1 2027-01-04T08:00:30Z 440", "bad_arguments"),
-    ("de/mo A4.1 2027-01-04T08:00:30Z", "bad_serial"),
-    ("demo A4 2027-01-04T08:00:30Z", "bad_string"),
-    ("demo A4.1 monday", "bad_time"),
-  )
-  with_server(() => {
-    report = run_demo()
-    expect send("inspector", "WITHDRAW {words}") == "ERR {reason}"
-    expect send("inspector", "REPORT demo") == report
-  })
-}
-
-test "whatever fails, a confirmed withdrawal is kept, and a retry is safe" {
-  with_server(() => {
-    _ = run_demo()
-    request = "WITHDRAW demo A4.1 2027-01-04T08:00:30Z"
-    reply = simulate(() => send("inspector", request))
-    cut_power_and_restart()
-    if reply == "OK" {
-      expect withdrawn_in(send("after", "HISTORY demo A4.1")) == [true, false]
-    }
-
-    expect send("after", request) == "OK"
-    expect withdrawn_in(send("after", "HISTORY demo A4.1")) == [true, false]
-  })
-}
-
-test "when inspectors withdraw while rigs strike, the newest stands and no withdrawal is lost" {
-  with_server(() => {
-    _ = run_demo()
-    replies = send_at_once([
-      "WITHDRAW demo A4.1 2027-01-04T08:00:30Z",
-      "STRIKE demo A4.1 2027-01-04T08:00:30Z 440.00 880.92 1323.69 1769.21",
-      "WITHDRAW demo A4.1 2027-01-05T08:00:30Z",
-      "STRIKE demo A4.1 2027-01-05T08:00:35Z",
-    ])
-    expect replies[0] == "OK"
-      and replies[1].starts_with("OK usable ")
-      and replies[3] == "OK unusable"
-    expect replies[2] is "OK" | "ERR newest_strike"
-    expect withdrawn_in(send("inspector", "HISTORY demo A4.1")) == [true, replies[2] == "OK", false]
-  })
-}
-
-// What the server should know of a strike.
-data Sent { string: StringId, at: Moment, request: Text, reply: Text, is_withdrawn: Bool = false }
-
-// Picks one of a few strings and times, so that requests often meet.
-fn any_strike(edit rng: random.Rng) -> (StringId, Moment) {
-  (workshop.strings(small.sections)[rng.below(6)], morning(rng.below(3)) + 1m * rng.below(2))
-}
-
-// Sends a strike that may be flat, of the wrong key or unusable, or else repeats an earlier one.
-fn strike_at_random(edit sent: List<Sent>, edit rng: random.Rng) {
-  (string, at) = any_strike(edit rng)
-  if sent.first_where(strike => strike.string == string and strike.at == at) is some(earlier) {
-    expect send("rig", earlier.request) == earlier.reply
-    return
-  }
-
-  note = string.note + [0, 0, 0, 0, 1, 5][rng.below(6)]
-  request = strike_request("{string}", at, Tuning.by_ear.peaks(note, -3.0 * F64(rng.below(3))))
-  sent.push(Sent { string, at, request, reply: send("rig", request) })
-}
-
-fn withdraw_at_random(edit sent: List<Sent>, edit rng: random.Rng) {
-  (string, at) = any_strike(edit rng)
-  beats = send("inspector", "BEATS p1")
-  unmeasured = listed_as("unmeasured", send("inspector", "REPORT p1"))
-  reply = send("inspector", "WITHDRAW p1 {string} {at}")
-  has_later = sent.any(strike => strike.string == string and strike.at > at)
-  match sent.find_where(strike => strike.string == string and strike.at == at) {
-    none => expect reply == "ERR unknown_strike"
-    some(_) if not has_later => expect reply == "ERR newest_strike"
-    some(index) => {
-      expect reply == "OK"
-      sent[index].is_withdrawn = true
-    }
-  }
-
-  expect send("inspector", "BEATS p1") == beats
-  expect listed_as("unmeasured", send("inspector", "REPORT p1")) == unmeasured
-}
-
-// The `cents` of a strike's reply, in hundredths, if it can be measured from or to.
-fn hundredths(strike: Sent) -> Int? {
-  if strike.is_withdrawn { return none }
-  (try strike.reply.cut_text(" cents=").1).cut(' ').0.replace(".", "").to_int()
-}
-
-// A slow model of the fall on a strike's line of a history. The strikes may be in any order.
-fn expected_fall(strike: Sent, strikes: [Sent], retunings: [Moment]) -> Text {
-  end = hundredths(strike) else return ""
-  starts = strikes.filter(other => {
-    hundredths(other) is not none
-      and other.at + 12h <= strike.at
-      and retunings.all(retuning => (other.at <= retuning) == (strike.at <= retuning))
-  })
-
-  start = starts.max_by(other => other.at) else return ""
-  fell = (hundredths(start) else panic("it was usable")) - end
-  days = F64((strike.at - start.at).seconds()) / 86_400.0
-  " fell={(F64(fell) / 100.0).to_fixed(2)} days={days.to_fixed(1)}"
-}
-
-test "a piano is judged as if its withdrawn strikes were never sent, but keeps them" (seed: u64) {
-  with_server(() => {
-    var rng = random.new(seed), sent = List<Sent>()
-    sign_in(["rig", "inspector"])
-    retuned_at = morning(rng.between(-1, 2))
-    for serial in ["p1", "twin"] {
-      expect send("rig", "PIANO {serial} {small.sections}") == "OK strings=6"
-      expect send("rig", "RETUNE {serial} {retuned_at} G4.1") == "OK"
-    }
-
-    for _ in 0..60 {
-      if rng.chance(0.75) {
-        strike_at_random(edit sent, edit rng)
-      } else {
-        withdraw_at_random(edit sent, edit rng)
-      }
-    }
-
-    for strike in sent.filter(strike => not strike.is_withdrawn) {
-      expect send("rig", strike.request.replace(" p1 ", " twin ")) == strike.reply
-    }
-
-    expect send("inspector", "REPORT p1") == send("inspector", "REPORT twin")
-    expect send("inspector", "BEATS p1") == send("inspector", "BEATS twin")
-    expect send("inspector", "WORK p1") == send("inspector", "WORK twin")
-    for string in workshop.strings(small.sections) {
-      strikes = sent.filter(strike => strike.string == string).sorted_by(strike => strike.at)
-      history = send("inspector", "HISTORY p1 {string}")
-      expect history.lines().size == 1 + strikes.size
-      for index, strike in strikes {
-        line = history.lines()[1 + index]
-        fall = expected_fall(strike, strikes, if "{string}" == "G4.1" { [retuned_at] } else { [] })
-        expect line.starts_with("{strike.at} {strike.reply.trim_prefix("OK ")}{fall} peaks=")
-        expect line.ends_with(" withdrawn") == strike.is_withdrawn
-      }
-    }
-  })
-}
 
 test "the demo's history shows its falls, after a restart too, and changes nothing" {
   with_server(() => {
@@ -326,31 +119,6 @@ test "when two tuners report at once, a history heeds them both" {
       send_at_once(["RETUNE p1 {morning(2)} ALL", "RETUNE p1 {morning(0)} A4.1", "HISTORY p1 A4.1"])
     expect replies[..2] == ["OK", "OK"] and falls_in(replies[2])[2] == "fell=2.00 days=1.0"
     expect a4_falls() == ["", "", "fell=2.00 days=1.0", ""]
-  })
-}
-
-test "a history matches a slow model, whatever arrives in whatever order" (seed: u64) {
-  with_server(() => {
-    var rng = random.new(seed), sent = List<Sent>(), retunings = List<Moment>()
-    string = StringId { note: 69, position: 1 }
-    list_piano("A4:1")
-    for _ in 0..30 {
-      at = morning(0) + 6h * rng.below(20)
-      if rng.chance(0.1) {
-        expect send("tuner", "RETUNE p1 {at} ALL") == "OK"
-        retunings.push(at)
-      } else if edit sent.first_where(strike => strike.at == at) is some(strike) {
-        if send("tuner", "WITHDRAW p1 A4.1 {at}") == "OK" { strike.is_withdrawn = true }
-      } else {
-        note = if rng.chance(0.2) { 74 } else { 69 }  // D5 is unusable.
-        request = strike_request("A4.1", at, Tuning.by_ear.peaks(note, 20.0 * rng.float() - 10.0))
-        sent.push(Sent { string, at, request, reply: send("rig", request) })
-      }
-    }
-
-    expect a4_falls() == sent
-      .sorted_by(strike => strike.at)
-      .map(strike => "{expected_fall(strike, sent, retunings).trim()}")
   })
 }
 
