@@ -1,6 +1,8 @@
+// Tests of a connection: signing in, reading lines and shutting down. Each command's tests are in
+// scenes/.
 import server/scenarios { checkpoint, send_sigterm, write_bytes }
 import ./scenes/rig { list_piano }
-import ./scenes/server { send, sign_in, with_server }
+import ./scenes/server { send, sign_in, token, with_server }
 
 with scenarios
 
@@ -10,6 +12,32 @@ test "a client without a good token is cut off, and its requests aren't run" {
     expect reply.bytes() == "ERR not_signed_in\n" and reply.is_closed()
     sign_in(["inspector"])
     expect send("inspector", "REPORT p1") == "ERR unknown_piano"
+  })
+}
+
+test "a line may have spare spaces, tabs and a carriage return" {
+  with_server(() => {
+    list_piano("A4:1")
+    for line in ["  BEATS p1  ", "BEATS\tp1", "BEATS p1\r", " BEATS\tp1 \r"] {
+      expect send("inspector", line) == "OK lines=0"
+    }
+  })
+}
+
+test "a line has up to 4,096 bytes before its newline" {
+  with_server(() => {
+    list_piano("A4:1")
+    expect send("inspector", "BEATS p1".pad_end(4_096)) == "OK lines=0"
+    expect send("inspector", "BEATS p1".pad_end(4_097)) == "ERR line_too_long"
+  })
+}
+
+test "an empty line, a command in lower case and a second AUTH aren't commands" {
+  line = each("", "report p1", "AUTH {token}")
+  with_server(() => {
+    list_piano("A4:1")
+    reply = write_bytes("inspector", "{line}\n", 1s)
+    expect reply.bytes() == "ERR unknown_command\n" and reply.is_closed()
   })
 }
 

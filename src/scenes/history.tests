@@ -112,6 +112,17 @@ test "no fall is shown across any of a string's retunings, but those between the
   })
 }
 
+test "a bad request for a history is refused" {
+  with_server(() => {
+    list_piano("A4:2 A5:1")
+    expect send("tuner", "HISTORY p1") == "ERR bad_arguments"
+    expect send("tuner", "HISTORY p1 A4.1 x") == "ERR bad_arguments"
+    expect send("tuner", "HISTORY p1 A4") == "ERR bad_string"
+    expect send("tuner", "HISTORY p1 A4.3") == "ERR unlisted_string"
+    expect send("tuner", "HISTORY q A4.1") == "ERR unknown_piano"
+  })
+}
+
 test "when two tuners report at once, a history heeds them both" {
   with_server(() => {
     list_piano("A4:1")

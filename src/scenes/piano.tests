@@ -23,6 +23,14 @@ test "a piano's list is kept through a power failure, and can be repeated but no
   })
 }
 
+test "a serial has up to 64 characters" {
+  with_server(() => {
+    sign_in(["rig"])
+    expect send("rig", "PIANO {"a".repeat(64)} A4:1") == "OK strings=1"
+    expect send("rig", "PIANO {"a".repeat(65)} A4:1") == "ERR bad_serial"
+  })
+}
+
 test "a bad list is refused, and the connection stays open" {
   with_server(() => {
     sign_in(["rig"])

@@ -1,7 +1,7 @@
 // Tests of RETUNE. What it does to a listing is tested with that listing's command.
 import server/scenarios
 import ../workshop { morning }
-import ./rig { a4_fit, a4_peaks, list_piano, small }
+import ./rig { a4_fit, a4_peaks, list_piano, new_year, small }
 import ./server { send, send_at_once, sign_in, with_server }
 
 with scenarios
@@ -16,6 +16,14 @@ test "a retuning names strings on the list, and can't be dated in the future" {
     expect send("tuner", "RETUNE p2 {at} ALL") == "ERR unknown_piano"
     expect send("tuner", "RETUNE p1 {at} A4.1 A4.2") == "ERR unlisted_string"
     expect send("tuner", "RETUNE p1 9999-01-01T00:00:00Z ALL") == "ERR future_time"
+  })
+}
+
+test "ALL stands alone, but a string may be named twice" {
+  with_server(() => {
+    list_piano("A4:2 A5:1")
+    expect send("tuner", "RETUNE p1 {new_year} ALL A4.1") == "ERR bad_string"
+    expect send("tuner", "RETUNE p1 {new_year} A4.2 A4.2") == "OK"
   })
 }
 

@@ -3,6 +3,8 @@ import ../fitting { Hertz }
 import ../workshop { morning }
 import ./server { send, sign_in }
 
+pub const new_year = "2026-01-01T08:00:00Z"
+
 // A strike of A4 with one stray, and what the server makes of it.
 pub const a4_peaks = "60 440 880.923 1323.688 1769.209"
 pub const a4_fit = "usable hz=440.00 cents=0.00 stiffness=0.00069995 partials=4 strays=1"

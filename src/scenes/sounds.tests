@@ -8,7 +8,7 @@ import ../main
 import ../protocol
 import ../state { Strike, database }
 import ../workshop { morning }
-import ./rig { list_piano }
+import ./rig { list_piano, new_year }
 import ./server { send, sign_in, with_program, with_server }
 
 with scenarios
@@ -17,9 +17,31 @@ with scenarios
 fn expect_reply(note: Str, peaks: Str, reply: Str) {
   with_server(() => {
     list_piano("{note}:1")
-    expect send("rig", "STRIKE p1 {note}.1 {morning(0)} {peaks}") == reply
+    expect send("rig", "STRIKE p1 {note}.1 {new_year} {peaks}") == reply
     expect send("tuner", "REPORT p1").contains("\nunmeasured {note}.1") == (reply == "OK unusable")
   })
+}
+
+// The edges of the fit
+
+test "a string is usable up to 200 cents from its note" {
+  (peaks, reply) = each(
+    (
+      "493.85 988.75 1485.70 1985.76",
+      "OK usable hz=493.85 cents=199.89 stiffness=0.00070095 partials=4 strays=0",
+    ),
+    ("493.91 988.86 1485.88 1985.99", "OK unusable"),
+  )
+  expect_reply("A4", peaks, reply)
+}
+
+test "a limp treble string needs enough partials to stretch by over 3 cents" {
+  five = "1046.50 2093.32 3140.76 4189.15 5238.79"
+  (peaks, reply) = each(
+    (five, "OK unusable"),
+    ("{five} 6289.99", "OK usable hz=1046.50 cents=0.00 stiffness=0.00010007 partials=6 strays=0"),
+  )
+  expect_reply("C6", peaks, reply)
 }
 
 // Hum
@@ -35,7 +57,16 @@ test "hum that lacks a harmonic is unusable" {
   expect_reply(note, peaks, "OK unusable")
 }
 
-test "a string is measured beside such hum" {
+test "it takes one harmonic in between to give hum away" {
+  even = "239.89 479.85 719.85 959.74"
+  (peaks, reply) = each(
+    (even, "OK usable hz=239.91 cents=-50.03 stiffness=0.00002262 partials=4 strays=0"),
+    ("{even} 119.96", "OK unusable"),
+  )
+  expect_reply("B3", peaks, reply)
+}
+
+test "a string is measured beside hum that lacks a harmonic" {
   expect_reply(
     "B3",
     "246.94 494.10 741.69 989.92 1239.02 1489.18 {patchy_hum}",
@@ -62,7 +93,16 @@ test "the key an octave below is unusable, even without one of its odd partials"
   expect_reply("E5", e4_peaks.replace(missing, ""), "OK unusable")
 }
 
-test "that key is still measured as itself" {
+test "it takes two odd partials to give the octave below away" {
+  one_odd = "329.66 659.77 1323.12 1993.59 2674.67"
+  (peaks, reply) = each(
+    (one_odd, "OK usable hz=659.77 cents=1.35 stiffness=0.00181342 partials=4 strays=1"),
+    ("{one_odd} 990.78", "OK unusable"),
+  )
+  expect_reply("E5", peaks, reply)
+}
+
+test "a key that lacks an odd partial is still measured as itself" {
   expect_reply(
     "E4",
     e4_peaks.replace("990.78 ", ""),

@@ -1,6 +1,7 @@
-// Tests of how STRIKE records a strike. sounds.tests has what it makes of the peaks.
+// Tests of how STRIKE records a strike. sounds.tests has what it makes of the peaks, and what
+// becomes of a strike that an earlier release fitted differently.
 import server/scenarios { move_clock }
-import ./rig { a4_fit, a4_peaks, list_piano }
+import ./rig { a4_fit, a4_peaks, list_piano, new_year }
 import ./server { cut_power_and_restart, send, sign_in, with_server }
 
 with scenarios
@@ -19,6 +20,28 @@ test "strikes are fitted, and are kept once each in the order of their times" {
       2027-02-01T08:00:00.000Z unusable peaks=
       2027-02-02T08:00:00.000Z {a4_fit} peaks=60,440,880.923,1323.688,1769.209
       """
+  })
+}
+
+test "peaks are kept as they were sent, and a repeat has the same numbers in the same order" {
+  with_server(() => {
+    list_piano("A4:2 A5:1")
+    request = "STRIKE p1 A4.1 {new_year}"
+    expect send("rig", "{request} 440 440 880.923 1323.688 1769.209") == "OK {a4_fit}"
+    expect send("rig", "{request} 440.00 440.0 880.923 1323.688 1769.209") == "OK {a4_fit}"
+    expect send("rig", "{request} 880.923 440 440 1323.688 1769.209") == "ERR conflict"
+    expect send("inspector", "HISTORY p1 A4.1")
+      == "OK lines=1\n2026-01-01T08:00:00.000Z {a4_fit} peaks=440,440,880.923,1323.688,1769.209"
+  })
+}
+
+test "a peak is from 1 to 100,000 Hz" {
+  with_server(() => {
+    list_piano("A4:1")
+    request = "STRIKE p1 A4.1 {new_year}"
+    expect send("rig", "{request} 1 440 880.923 1323.688 1769.209 100000")
+      == "OK usable hz=440.00 cents=0.00 stiffness=0.00069995 partials=4 strays=2"
+    for peak in ["0.99", "100000.01"] { expect send("rig", "{request} {peak}") == "ERR bad_peak" }
   })
 }
 

@@ -36,6 +36,13 @@ test "the demo's work list is the same when it's asked for again, or after a res
   })
 }
 
+test "a piano with one string needs no work" {
+  with_server(() => {
+    list_piano("A4:1")
+    expect work_lines() == ["work repair=0 move=0 stuck=0 unchecked=0"]
+  })
+}
+
 test "a grand that falls as one needs no work" {
   with_server(() => {
     even_grand.let_fall(even_grand.sections, 40.0)
