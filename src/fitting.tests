@@ -1,12 +1,23 @@
 import random
 import ./workshop
 
+type Key = Int where 21 <= it <= 108
+
 fn expect_tone(found: Measurement?, cents: F64, stiffness: F64, within_cents: F64, within: F64) {
   expect found is not none
   tone = found?.tone else return
   expect (F64(tone.pitch) - cents).abs() <= within_cents
   expect (F64(tone.stiffness) / stiffness - 1.0).abs() <= within
 }
+
+fn shifted(hz: Hertz, cents: F64) -> Hertz { Hertz(hz * overtones.ratio_of(cents)) }
+
+// Each peak is a little out, with that standard deviation in cents.
+fn as_heard(peaks: [Hertz], error: F64, edit rng: random.Rng) -> List<Hertz> {
+  peaks.map(hz => shifted(hz, error * rng.normal()))
+}
+
+// Clean strikes
 
 test "a hand-worked A4 is recovered, without its hum and its rattle" {
   found = measure(69, [60.0, 440.0, 880.923, 1100.0, 1323.688, 1769.209, 2218.390])
@@ -19,6 +30,15 @@ test "every key is recovered, even far out of tune" {
   cents = each(-190.0, -7.5, 0.0, 45.0)
   found = measure(note, workshop.peaks(note, cents))
   expect_tone(found, cents, workshop.stiffness_of(note), 0.01, 0.001)
+}
+
+test "a clean strike is measured within a semitone, with as few partials as will do" {
+  note = Note(each(48..109))
+  stiffness = 0.5 * workshop.stiffness_of(note)
+  for cents in -100..=100 {
+    heard = workshop.partials(note, F64(cents), stiffness, register_of(note).needed)
+    expect_tone(measure(note, heard), F64(cents), stiffness, 0.01, 0.001)
+  }
 }
 
 test "a bass string is measured without its two lowest partials" {
@@ -38,6 +58,165 @@ test "the series is followed past the partials that the hammer's position silenc
   expect found?.partials == 26
 }
 
+test "a little error in each peak makes little error in the fit" (key: Key, seed: u64) {
+  var rng = random.new(seed)
+
+  // These errors are bounded, unlike as_heard's, so that the fit's can be too, for every seed.
+  heard = workshop.peaks(key, 4.0).map(hz => shifted(hz, 0.6 * rng.float() - 0.3))
+  expect_tone(measure(key, heard), 4.0, workshop.stiffness_of(key), 0.5, 0.12)
+}
+
+test "too few partials are unusable" {
+  expect measure(60, []) is none
+  expect measure(30, workshop.peaks(30, 0.0)[..5]) is none
+  expect measure(60, workshop.peaks(60, 0.0)[..3]) is none
+  expect measure(100, workshop.peaks(100, 0.0)[..2]) is none
+}
+
+// Strays and noise
+
+test "strays, repeats and the order of the peaks change nothing" (key: Key, seed: u64) {
+  var rng = random.new(seed)
+  real = workshop.peaks(key, 60.0 * rng.float() - 30.0)
+  top = real[real.size - 1]
+  var heard = real + [real[0]]
+  for _ in 0..2 {
+    stray = Hertz(20.0 + rng.float() * (top - 20.0))
+    if real.all(hz => cents_between(hz, stray).abs() > 3.0) { heard.push(stray) }
+  }
+
+  rng.shuffle(edit heard)
+  expect measure(key, heard) == measure(key, real)
+}
+
+test "any peaks at all get the same answer in either order" (note: Note, heard: List<Hertz>) {
+  expect measure(note, heard) == measure(note, heard.reversed())
+}
+
+test "strays above the last partial don't bend a noisy fit toward themselves" {
+  note = Note(each(30, 50, 69, 86, 101))
+  var rng = random.new(2)
+  for _ in 0..300 {
+    real = as_heard(workshop.peaks(note, 0.0), 0.3, edit rng)
+    top = real[real.size - 1]
+    strays = List.filled_by(6, _ => Hertz(top * (1.01 + 3.0 * rng.float())))
+    clean = measure(note, real) else continue
+    found = measure(note, real + strays) else panic("the strays made it unusable")
+
+    // A stray that lands where one of the next partials would be can't be told from that partial.
+    next_partials = [1, 2, 3].map(step => clean.tone.partial_hz(note, real.size + step))
+    if strays.any(stray => next_partials.any(hz => cents_between(hz, stray).abs() <= 6.0)) {
+      expect (found.tone.pitch - clean.tone.pitch).abs() <= 1
+    } else {
+      expect found == clean
+    }
+  }
+}
+
+test "when strays crowd out a string's partials, they aren't measured in its place" {
+  real: List<Hertz> = [2108.04, 4269.97, 6537.44, 8958.04]
+  strays: List<Hertz> = [4375.92, 4444.86, 6690.61, 8096.03]
+  expect measure(96, real)?.partials == 4
+  expect measure(96, real + strays[1..]) == measure(96, real)
+  expect measure(96, real + strays) is none
+}
+
+test "any number of strays leaves a measurement as it was, or makes the strike unusable" {
+  count = each(4, 8, 16)
+
+  // The treble's few partials are the easiest to imitate, so it gets the most tries.
+  (lowest, highest, tries) = each((21, 108, 300), (84, 99, 3_000))
+  var rng = random.new(5)
+  for _ in 0..tries {
+    note = Note(rng.between(lowest, highest))
+    real = workshop.peaks(note, 60.0 * rng.float() - 30.0)
+    strays = List
+      .filled_by(count, _ => Hertz(20.0 + rng.float() * (real[real.size - 1] - 20.0)))
+      .filter(stray => real.all(hz => cents_between(hz, stray).abs() > 3.0))
+    found = measure(note, real + strays) else continue
+    expect found == measure(note, real)
+  }
+}
+
+test "two strays that line up with a real partial aren't another string" {
+  real: List<Hertz> = [4145.43, 8603.35, 13650.53]
+  expect measure(108, real)?.partials == 3
+  expect measure(108, real + [4223.12, 13271.73]) == measure(108, real)
+}
+
+test "noise is taken for a string less than once in a hundred strikes" {
+  note = Note(each(24, 45, 60, 80, 88, 104))
+  count = each(8, 20, 64)
+  var rng = random.new(1), accepted = 0
+  top = min(12.0 * overtones.table_hz(note), 20_000.0)
+  for _ in 0..500 {
+    noise = List.filled_by(count, _ => Hertz(20.0 + rng.float() * top))
+    if measure(note, noise) is not none { accepted += 1 }
+  }
+
+  expect accepted < 5
+}
+
+// Hum and distortion
+
+test "hum isn't taken for the string that's nearest to it" {
+  expect measure(35, workshop.hum(60.0, 20)) is none
+}
+
+test "hum is unusable even if the rig hears it a few hundredths of a hertz out" {
+  expect measure(34, [59.99, 119.99, 179.99, 240.0, 300.03, 360.06]) is none
+}
+
+test "no hum is usable, whatever the mains, the note and the rig's errors" {
+  base = each(50.0, 60.0, 100.0, 120.0)
+  var rng = random.new(3)
+  for _ in 0..2_000 {
+    hum = workshop.hum(base * (0.996 + 0.008 * rng.float()), rng.between(4, 20))
+    nearest = cents_between(440.0, base) / 100.0 + 69.5
+    note = Note(nearest.to_int_clamped(12, 119) + rng.between(-2, 2))
+    expect measure(note, as_heard(hum, 0.6 * rng.float(), edit rng)) is none
+  }
+}
+
+test "no hum is usable at any of its harmonics, whichever others are missing" {
+  base = each(50.0, 60.0, 100.0, 120.0)
+  step = each(2, 3, 4, 5)
+  var rng = random.new(7)
+  for _ in 0..1_000 {
+    hum = workshop.hum(base * (0.996 + 0.008 * rng.float()), 6 * step)
+    share = rng.float()
+    var heard = hum.filter(_ => rng.chance(share))
+
+    // With none of the harmonics in between, it can't be told from a limp string.
+    heard.push_unique(hum[step * rng.below(4) + rng.below(step - 1)])
+    nearest = cents_between(440.0, hum[step - 1]) / 100.0 + 69.5
+    note = Note(nearest.to_int_clamped(12, 119) + rng.between(-1, 1))
+    expect measure(note, as_heard(heard, 0.6 * rng.float(), edit rng)) is none
+  }
+}
+
+test "a string that has drifted to the very pitch of the mains is still measured" {
+  (note, cents) = each((31, 35.0), (35, -49.4), (43, 35.0), (47, -49.4))
+  found = measure(note, workshop.peaks(note, cents))
+  expect_tone(found, cents, workshop.stiffness_of(note), 0.01, 0.001)
+}
+
+test "distortion changes nothing in the treble, even if too little else is heard" {
+  count = each(1, 2, 3, 4)
+  var rng = random.new(9)
+  for _ in 0..1_000 {
+    note = Note(rng.between(84, 108))
+    stiffness = workshop.stiffness_of(note) * (0.5 + rng.float())
+    series = workshop.partials(note, 60.0 * rng.float() - 30.0, stiffness, count)
+    error = 0.4 * rng.float()
+    real = as_heard(series, error, edit rng)
+    multiples = as_heard(workshop.distortion(series[0], rng.between(2, 4)), error, edit rng)
+    expect measure(note, real + multiples) == measure(note, real)
+  }
+}
+
+// Phantoms
+
 test "phantom partials at twice a real one's frequency are discarded" {
   real = workshop.partials(33, 0.0, 0.0003, 16)
   phantoms = real[2..8].map(hz => Hertz(2.0 * hz))
@@ -46,7 +225,7 @@ test "phantom partials at twice a real one's frequency are discarded" {
 
 test "phantoms aren't measured in the string's place when the hammer silences a real partial" {
   series = workshop.partials(33, 0.0, 0.0001, 16)
-  heard = series[..7] + series[8..] + workshop.phantoms(series, 8, 16)
+  heard = series[..7] + series[8..] + workshop.adjacent_sums(series, 8, 16)
   expect_tone(measure(33, heard), 0.0, 0.0001, 0.01, 0.001)
 }
 
@@ -58,7 +237,7 @@ test "a string's own partials are predicted, whichever phantoms are heard beside
     var real = copy series[..rng.between(10, 24)]
     if rng.chance(0.7) { _ = real.remove(rng.between(6, 8)) }
     first = rng.between(6, 12)
-    phantoms = workshop.phantoms(series, first, rng.between(first, 24))
+    phantoms = workshop.adjacent_sums(series, first, rng.between(first, 24))
     found = measure(note, as_heard(real + phantoms, 0.15, edit rng))
       else panic("the phantoms made it unusable")
 
@@ -75,8 +254,8 @@ fn Phantoms.of(self, series: [Hertz]) -> List<Hertz> {
   match self {
     :with_first => workshop.sums_with(series, 1)
     :with_second => workshop.sums_with(series, 2)
-    :adjacent => workshop.phantoms(series, 2, series.size + 2)
-    :multiples => copy workshop.hum(series[0], series.size + 1)[1..]
+    :adjacent => workshop.adjacent_sums(series, 2, series.size + 2)
+    :multiples => workshop.distortion(series[0], series.size + 1)
     :all_of_those => Phantoms.all[..4].flat_map(kind => kind.of(series)).sorted_by(hz => hz)
   }
 }
@@ -108,7 +287,7 @@ test "phantoms of any kind change nothing, if they're clearly apart from the par
   }
 }
 
-test "nor do sums make a strike usable that has too few partials" {
+test "sums don't make a strike usable that has too few partials" {
   kind = each(Phantoms.with_first, :adjacent)
   var rng = random.new(11)
   for _ in 0..1_000 {
@@ -122,125 +301,7 @@ test "nor do sums make a strike usable that has too few partials" {
   }
 }
 
-test "distortion changes nothing in the treble, even if too little else is heard" {
-  count = each(1, 2, 3, 4)
-  var rng = random.new(9)
-  for _ in 0..1_000 {
-    note = Note(rng.between(84, 108))
-    stiffness = workshop.stiffness_of(note) * (0.5 + rng.float())
-    series = workshop.partials(note, 60.0 * rng.float() - 30.0, stiffness, count)
-    error = 0.4 * rng.float()
-    real = as_heard(series, error, edit rng)
-    multiples = as_heard(workshop.hum(series[0], rng.between(2, 4))[1..], error, edit rng)
-    expect measure(note, real + multiples) == measure(note, real)
-  }
-}
-
-type Key = Int where 21 <= it <= 108
-
-test "strays, repeats and the order of the peaks change nothing" (key: Key, seed: u64) {
-  var rng = random.new(seed)
-  real = workshop.peaks(key, 60.0 * rng.float() - 30.0)
-  top = real[real.size - 1]
-  var heard = real + [real[0]]
-  for _ in 0..2 {
-    stray = Hertz(20.0 + rng.float() * (top - 20.0))
-    if real.all(hz => cents_between(hz, stray).abs() > 3.0) { heard.push(stray) }
-  }
-
-  rng.shuffle(edit heard)
-  expect measure(key, heard) == measure(key, real)
-}
-
-test "a little error in each peak makes little error in the fit" (key: Key, seed: u64) {
-  var rng = random.new(seed)
-  heard =
-    workshop.peaks(key, 4.0).map(hz => Hertz(hz * overtones.ratio_of(0.6 * rng.float() - 0.3)))
-  expect_tone(measure(key, heard), 4.0, workshop.stiffness_of(key), 0.5, 0.12)
-}
-
-test "strays above the last partial don't bend a noisy fit toward themselves" {
-  note = Note(each(30, 50, 69, 86, 101))
-  var rng = random.new(2)
-  for _ in 0..300 {
-    real = workshop.peaks(note, 0.0).map(hz => Hertz(hz * overtones.ratio_of(0.3 * rng.normal())))
-    top = real[real.size - 1]
-    strays = List.filled_by(6, _ => Hertz(top * (1.01 + 3.0 * rng.float())))
-    clean = measure(note, real) else continue
-    found = measure(note, real + strays) else panic("the strays made it unusable")
-
-    // A stray that lands where one of the next partials would be can't be told from that partial.
-    next_partials = [1, 2, 3].map(step => clean.tone.partial_hz(note, real.size + step))
-    if strays.any(stray => next_partials.any(hz => cents_between(hz, stray).abs() <= 6.0)) {
-      expect (found.tone.pitch - clean.tone.pitch).abs() <= 1
-    } else {
-      expect found == clean
-    }
-  }
-}
-
-test "too few partials are unusable" {
-  expect measure(60, []) is none
-  expect measure(30, workshop.peaks(30, 0.0)[..5]) is none
-  expect measure(60, workshop.peaks(60, 0.0)[..3]) is none
-  expect measure(100, workshop.peaks(100, 0.0)[..2]) is none
-}
-
-test "hum isn't taken for the string that's nearest to it" {
-  expect measure(35, List.filled_by(20, index => Hertz(60.0 * F64(index + 1)))) is none
-}
-
-test "nor is hum that the rig hears a few hundredths of a hertz out" {
-  expect measure(34, [59.99, 119.99, 179.99, 240.0, 300.03, 360.06]) is none
-}
-
-// Each peak is a little out, with that standard deviation in cents.
-fn as_heard(peaks: [Hertz], error: F64, edit rng: random.Rng) -> List<Hertz> {
-  peaks.map(hz => Hertz(hz * overtones.ratio_of(error * rng.normal())))
-}
-
-test "no hum is usable, whatever the mains, the note and the rig's errors" {
-  base = each(50.0, 60.0, 100.0, 120.0)
-  var rng = random.new(3)
-  for _ in 0..2_000 {
-    hum = workshop.hum(base * (0.996 + 0.008 * rng.float()), rng.between(4, 20))
-    nearest = cents_between(440.0, base) / 100.0 + 69.5
-    note = Note(nearest.to_int_clamped(12, 119) + rng.between(-2, 2))
-    expect measure(note, as_heard(hum, 0.6 * rng.float(), edit rng)) is none
-  }
-}
-
-test "no hum is usable at any of its harmonics, whichever others are missing" {
-  base = each(50.0, 60.0, 100.0, 120.0)
-  step = each(2, 3, 4, 5)
-  var rng = random.new(7)
-  for _ in 0..1_000 {
-    hum = workshop.hum(base * (0.996 + 0.008 * rng.float()), 6 * step)
-    share = rng.float()
-    var heard = hum.filter(_ => rng.chance(share))
-
-    // With none of the harmonics in between, it can't be told from a limp string.
-    heard.push_unique(hum[step * rng.below(4) + rng.below(step - 1)])
-    nearest = cents_between(440.0, hum[step - 1]) / 100.0 + 69.5
-    note = Note(nearest.to_int_clamped(12, 119) + rng.between(-1, 1))
-    expect measure(note, as_heard(heard, 0.6 * rng.float(), edit rng)) is none
-  }
-}
-
-test "a clean strike is measured within a semitone, with as few partials as will do" {
-  note = Note(each(48..109))
-  stiffness = 0.5 * workshop.stiffness_of(note)
-  for cents in -100..=100 {
-    heard = workshop.partials(note, F64(cents), stiffness, register_of(note).needed)
-    expect_tone(measure(note, heard), F64(cents), stiffness, 0.01, 0.001)
-  }
-}
-
-test "a string that has drifted to the very pitch of the mains is still measured" {
-  (note, cents) = each((31, 35.0), (35, -49.4), (43, 35.0), (47, -49.4))
-  found = measure(note, workshop.peaks(note, cents))
-  expect_tone(found, cents, workshop.stiffness_of(note), 0.01, 0.001)
-}
+// Other keys and other strings
 
 test "a note an octave or a fifth away isn't taken for this one" {
   note = Note(each(33..97))
@@ -256,48 +317,6 @@ test "no lower key is taken for this one, whichever two of its partials are miss
     var heard = workshop.partials(key, 120.0 * rng.float() - 60.0, stiffness, rng.between(7, 16))
     for _ in 0..rng.between(0, 2) { _ = heard.remove(rng.below(heard.size)) }
     expect measure(Note(key + semitones), as_heard(heard, 0.15, edit rng)) is none
-  }
-}
-
-test "noise is taken for a string less than once in a hundred strikes" {
-  note = Note(each(24, 45, 60, 80, 88, 104))
-  count = each(8, 20, 64)
-  var rng = random.new(1), accepted = 0
-  top = min(12.0 * overtones.table_hz(note), 20_000.0)
-  for _ in 0..500 {
-    noise = List.filled_by(count, _ => Hertz(20.0 + rng.float() * top))
-    if measure(note, noise) is not none { accepted += 1 }
-  }
-
-  expect accepted < 5
-}
-
-test "any peaks at all get the same answer in either order" (note: Note, heard: List<Hertz>) {
-  expect measure(note, heard) == measure(note, heard.reversed())
-}
-
-test "when strays crowd out a string's partials, they aren't measured in its place" {
-  real: List<Hertz> = [2108.04, 4269.97, 6537.44, 8958.04]
-  strays: List<Hertz> = [4375.92, 4444.86, 6690.61, 8096.03]
-  expect measure(96, real)?.partials == 4
-  expect measure(96, real + strays[1..]) == measure(96, real)
-  expect measure(96, real + strays) is none
-}
-
-test "any number of strays leaves a measurement as it was, or makes the strike unusable" {
-  count = each(4, 8, 16)
-
-  // The treble's few partials are the easiest to imitate, so it gets the most tries.
-  (lowest, highest, tries) = each((21, 108, 300), (84, 99, 3_000))
-  var rng = random.new(5)
-  for _ in 0..tries {
-    note = Note(rng.between(lowest, highest))
-    real = workshop.peaks(note, 60.0 * rng.float() - 30.0)
-    strays = List
-      .filled_by(count, _ => Hertz(20.0 + rng.float() * (real[real.size - 1] - 20.0)))
-      .filter(stray => real.all(hz => cents_between(hz, stray).abs() > 3.0))
-    found = measure(note, real + strays) else continue
-    expect found == measure(note, real)
   }
 }
 
@@ -328,10 +347,4 @@ test "a string is still measured if another is heard only half as fully" {
   real = workshop.peaks(note, 0.0)
   faint = workshop.peaks(note, each(-100.0, -8.0, 8.0, 100.0))[..real.size / 2]
   expect_tone(measure(note, real + faint), 0.0, workshop.stiffness_of(note), 0.01, 0.001)
-}
-
-test "two strays that line up with a real partial aren't another string" {
-  real: List<Hertz> = [4145.43, 8603.35, 13650.53]
-  expect measure(108, real)?.partials == 3
-  expect measure(108, real + [4223.12, 13271.73]) == measure(108, real)
 }

@@ -25,18 +25,23 @@ pub fn peaks(note: Int, cents: F64) -> List<Hertz> {
   partials(note, cents, stiffness_of(note), count)
 }
 
-// A string that's struck hard also sounds at the sums of its partials. These are the sums of equal
-// or adjacent ones, which fall just below the partials from `first` to `last`.
-pub fn phantoms(series: [Hertz], first: Int, last: Int) -> List<Hertz> {
+// A string that's struck hard also sounds at the sums of its partials, which are called phantoms.
+// These are the sums of equal or adjacent ones, just below the partials from `first` to `last`.
+pub fn adjacent_sums(series: [Hertz], first: Int, last: Int) -> List<Hertz> {
   List.filled_by(last - first + 1, index => {
     number = first + index
     Hertz(series[number / 2 - 1] + series[(number + 1) / 2 - 1])
   })
 }
 
-// The sums of one partial and each of those from it up.
+// These phantoms are the sums of one partial and each of those from it up.
 pub fn sums_with(series: [Hertz], number: Int) -> List<Hertz> {
   series[number - 1..].map(hz => Hertz(series[number - 1] + hz))
+}
+
+// What a microphone adds to a loud peak: its multiples, from the second to the `last`.
+pub fn distortion(hz: F64, last: Size) -> List<Hertz> {
+  List.filled_by(last - 1, index => Hertz(hz * F64(index + 2)))
 }
 
 pub fn hum(base_hz: F64, count: Size) -> List<Hertz> {
