@@ -1,20 +1,17 @@
 import random
-import ./workshop { morning }
+import ./workshop { in_step, morning }
 
-fn steady_piano(days: Size) -> List<Track> {
-  strikes = List.filled_by(days, day => (morning(day), 0.0))
-  workshop.strings("C4-G4:2").map(string => workshop.track(string, strikes))
-}
+const sections = "C4-G4:2"
 
 test "a sound piano is incomplete until it has been struck on two days" {
-  expect inspect(steady_piano(0)).unmeasured.size == 16
-  expect inspect(steady_piano(1)).unjudged.size == 16
-  expect inspect(steady_piano(each(0, 1))).verdict() == :incomplete
-  expect inspect(steady_piano(2)).verdict() == :passed
+  expect inspect(in_step(sections, [])).unmeasured.size == 16
+  expect inspect(in_step(sections, [0.0])).unjudged.size == 16
+  expect inspect(in_step(sections, List.filled(each(0, 1), 0.0))).verdict() == :incomplete
+  expect inspect(in_step(sections, [0.0, 0.0])).verdict() == :passed
 }
 
 test "a string that falls silent holds the piano back until it sounds again" {
-  var piano = steady_piano(2)
+  var piano = in_step(sections, [0.0, 0.0])
   index = each(0..16)
   piano[index].add_strike(morning(1) + 1m, none)
   expect inspect(piano).verdict() == :incomplete
@@ -26,14 +23,14 @@ test "a string that falls silent holds the piano back until it sounds again" {
 }
 
 test "a string that's struck alone on a later day is neither blamed nor cleared" {
-  var piano = steady_piano(2)
+  var piano = in_step(sections, [0.0, 0.0])
   piano[0].add_strike(morning(2), workshop.tone(-30.0, 0.0003))
   expect inspect(piano).verdict() == :incomplete
   expect inspect(piano).unjudged == [piano[0].string]
 }
 
 test "a known fault fails a piano that's still incomplete" {
-  var piano = steady_piano(1)
+  var piano = in_step(sections, [0.0])
   piano[0].add_strike(morning(0) + 1m, workshop.tone(-30.0, 0.0003))
   expect inspect(piano).verdict() == :failed
 }

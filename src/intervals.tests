@@ -1,16 +1,4 @@
-import ./workshop { morning }
-
-// A grand that was struck once, with each string out of tune by that many cents.
-fn grand(cents_off: fn(StringId) -> F64) -> List<Track> {
-  workshop.strings(workshop.grand)
-    .map(string => workshop.track(string, [(morning(0), cents_off(string))]))
-}
-
-fn struck_once(name: Str, cents: F64, stiffness: F64) -> Track {
-  var track = Track(keyboard.read_string(name) else panic("a bad name"), none)
-  track.add_strike(morning(0), workshop.tone(cents, stiffness))
-  track
-}
+import ./workshop { morning, swept_grand, with_tone }
 
 fn rough(piano: [Track]) -> List<Text> {
   predict(piano).filter_map(interval => {
@@ -21,35 +9,34 @@ fn rough(piano: [Track]) -> List<Text> {
 
 test "a piano that was tuned by ear is smooth, however far all of it has drifted" {
   drift = each(0.0, -40.0, 15.0)
-  intervals = predict(grand(_ => drift))
+  intervals = predict(swept_grand(1, _ => drift, pace: 0s))
   expect intervals.count(interval => interval.kind.title == "octave") == 88 - 12
   expect intervals.all(interval => interval.sound is :smooth(_))
 }
 
 test "a piano that was tuned to the pitch table has rough octaves at the top" {
-  expect rough(grand(string => -workshop.tuned_cents(string.note))).has("treble_octave C7.1 C8.1")
+  piano = swept_grand(1, turn => -workshop.tuned_cents(turn.string.note), pace: 0s)
+  expect rough(piano).has("treble_octave C7.1 C8.1")
 }
 
 test "limp strings beat at the textbook's rates" {
   (kind, upper, rate) =
     each((Kind.third, "A3.1", 6.93), (Kind.fourth, "A#3.1", 0.79), (Kind.fifth, "C4.1", -0.59))
-  beat = beat_between(kind, struck_once("F3.1", 0.0, 0.00001), struck_once(upper, 0.0, 0.000016))
+  beat = beat_between(kind, with_tone("F3.1", 0.0, 0.00001), with_tone(upper, 0.0, 0.000016))
     else panic("they were struck together")
   expect (beat.expected_rate - rate).abs() < 0.005
   expect (beat.rate - rate).abs() < 0.015
 }
 
 test "an octave of 440 and 880 Hz beats if the lower string is stiff" {
-  beat = beat_between(
-    :treble_octave,
-    struck_once("A4.1", 0.0, 0.0007),
-    struck_once("A5.1", 0.0, 0.002),
-  ) else panic("they were struck together")
+  beat = beat_between(:treble_octave, with_tone("A4.1", 0.0, 0.0007), with_tone("A5.1", 0.0, 0.002))
+    else panic("they were struck together")
   expect (beat.rate - (880.0 - 880.923)).abs() < 0.001
 }
 
 test "one flat string is named in each of its note's intervals, and no other interval is rough" {
-  expect rough(grand(string => if "{string}" == "C4.2" { -10.0 } else { 0.0 })) == [
+  piano = swept_grand(1, turn => if "{turn.string}" == "C4.2" { -10.0 } else { 0.0 }, pace: 0s)
+  expect rough(piano) == [
     "middle_octave C3.1 C4.2",
     "fifth F3.1 C4.2",
     "fourth G3.1 C4.2",
@@ -63,20 +50,20 @@ test "one flat string is named in each of its note's intervals, and no other int
 }
 
 test "a unison is rough once it's over two cents wide" {
-  first = struck_once("A4.1", 0.0, 0.0007)
-  expect rough([first, struck_once("A4.2", 2.0, 0.0007)]).is_empty()
-  expect rough([first, struck_once("A4.2", 2.01, 0.0007)]) == ["unison A4.1 A4.2"]
+  first = with_tone("A4.1", 0.0, 0.0007)
+  expect rough([first, with_tone("A4.2", 2.0, 0.0007)]).is_empty()
+  expect rough([first, with_tone("A4.2", 2.01, 0.0007)]) == ["unison A4.1 A4.2"]
 }
 
 test "bass strings of one pitch are rough if their stiffness differs" {
-  pair = [struck_once("A1.1", 0.0, 0.0001), struck_once("A1.2", 0.0, 0.0003)]
+  pair = [with_tone("A1.1", 0.0, 0.0001), with_tone("A1.2", 0.0, 0.0003)]
   expect rough(pair) == ["bass_unison A1.1 A1.2"]
 }
 
 test "a unison is unchecked if one string is unmeasured, or was struck at another time" {
   strikes: List<(Moment, F64)> = if each(true, false) { [] } else { [(morning(0) + 61m, -9.0)] }
   third = workshop.track(StringId { note: 69, position: 3 }, strikes)
-  unison = [struck_once("A4.1", 0.0, 0.0007), struck_once("A4.2", 0.0, 0.0007), third]
+  unison = [with_tone("A4.1", 0.0, 0.0007), with_tone("A4.2", 0.0, 0.0007), third]
   expect predict(unison).map(interval => interval.sound) == [:unchecked]
 }
 
@@ -93,7 +80,7 @@ test "a unison is unchecked, and not rough, if the whole piano could have moved 
 
 test "a pair of strings that's in doubt doesn't hide a rough one" {
   late = workshop.track(StringId { note: 69, position: 3 }, [(morning(0) + 1h, -9.0)])
-  expect rough([struck_once("A4.1", 0.0, 0.0007), struck_once("A4.2", 3.0, 0.0007), late])
+  expect rough([with_tone("A4.1", 0.0, 0.0007), with_tone("A4.2", 3.0, 0.0007), late])
     == ["unison A4.1 A4.2"]
 }
 
@@ -101,7 +88,7 @@ test "an interval keeps every pair that was compared, whether it's smooth, rough
   late = workshop.track(StringId { note: 69, position: 3 }, [(morning(0) + 1h, -9.0)])
   unmeasured = workshop.track(StringId { note: 69, position: 4 }, [])
   cents = each(0.0, 3.0)
-  unison = [struck_once("A4.1", 0.0, 0.0007), struck_once("A4.2", cents, 0.0007), late, unmeasured]
+  unison = [with_tone("A4.1", 0.0, 0.0007), with_tone("A4.2", cents, 0.0007), late, unmeasured]
   expect predict(unison)[0].pairs.map(pair => "{pair.lower} {pair.upper} {pair.error}") == [
     "A4.1 A4.2 {cents.to_fixed(2)}",
     "A4.1 A4.3 -9.00",
@@ -130,8 +117,16 @@ test "each interval has the partials, the notes and the tolerance that README.md
   ]
 }
 
+fn uneven_cents(string: StringId) -> F64 { F64(string.note % 5 - string.position) }
+
+fn heard_hz(string: StringId, partial: Int) -> F64 {
+  note = string.note
+  cents = workshop.tuned_cents(note) + uneven_cents(string)
+  workshop.partials(note, cents, workshop.stiffness_of(note), partial)[partial - 1]
+}
+
 test "every beat is the difference of two partials, as the workshop works them out" {
-  for interval in predict(grand(string => F64(string.note % 5 - string.position))) {
+  for interval in predict(swept_grand(1, turn => uneven_cents(turn.string), pace: 0s)) {
     :smooth(beat) | :rough(beat) = interval.sound else panic("they were all struck together")
     lower_hz = heard_hz(beat.lower, interval.kind.partials.0)
     expect (beat.rate - (heard_hz(beat.upper, interval.kind.partials.1) - lower_hz)).abs()
@@ -139,16 +134,10 @@ test "every beat is the difference of two partials, as the workshop works them o
   }
 }
 
-fn heard_hz(string: StringId, partial: Int) -> F64 {
-  note = string.note
-  cents = workshop.tuned_cents(note) + F64(note % 5 - string.position)
-  workshop.partials(note, cents, workshop.stiffness_of(note), partial)[partial - 1]
-}
-
 test "strings are compared if their strikes are an hour apart, and no more" {
   apart = each(1h, 1h + 1us)
   second =
     workshop.track(StringId { note: 69, position: 2 }, [(morning(0) + apart * each(-1, 1), 0.0)])
-  sound = predict([struck_once("A4.1", 0.0, 0.0007), second])[0].sound
+  sound = predict([with_tone("A4.1", 0.0, 0.0007), second])[0].sound
   expect (sound is :smooth(_)) == (apart == 1h)
 }

@@ -84,14 +84,46 @@ pub fn tone(cents: F64, stiffness: F64) -> Tone {
   }
 }
 
+fn typical_tone(note: Int, cents_off: F64) -> Tone {
+  tone(tuned_cents(note) + cents_off, stiffness_of(note))
+}
+
+// A string that was struck on the first morning. Its pitch is from the table, not from a tuner's.
+pub fn with_tone(name: Str, cents: F64, stiffness: F64) -> Track {
+  var made = Track(keyboard.read_string(name) else panic("a bad name"), none)
+  made.add_strike(morning(0), tone(cents, stiffness))
+  made
+}
+
 // A typical string's track. Each strike is a time, and how many cents the string is out of tune.
 pub fn track(string: StringId, strikes: [(Moment, F64)], retuned_at: Moment? = none) -> Track {
   var made = Track(string, retuned_at)
-  for (at, cents) in strikes {
-    made.add_strike(at, tone(tuned_cents(string.note) + cents, stiffness_of(string.note)))
+  for (at, cents) in strikes { made.add_strike(at, typical_tone(string.note, cents)) }
+  made
+}
+
+// One such strike each morning.
+pub fn daily(cents: [F64]) -> List<(Moment, F64)> {
+  List.filled_by(cents.size, day => (morning(day), cents[day]))
+}
+
+// Typical strings that are all struck at once each morning, and are all equally out of tune.
+pub fn in_step(sections: Str, daily_cents: [F64]) -> List<Track> {
+  strings(sections).map(string => track(string, daily(daily_cents)))
+}
+
+// One string's turn in a sweep.
+pub data Turn { string: StringId, day: Int, at: Moment }
+
+// A typical grand that was swept from the bottom on that many mornings, at `pace` a string.
+pub fn swept_grand(days: Size, cents_off: fn(Turn) -> F64, pace: Duration = 10s) -> List<Track> {
+  var piano = List<Track>()
+  for index, string in strings(grand) {
+    turns = List.filled_by(days, day => Turn { string, day, at: morning(day) + pace * index })
+    piano.push(track(string, turns.map(turn => (turn.at, cents_off(turn)))))
   }
 
-  made
+  piano
 }
 
 // How far a grand has moved, if it moves at that rate from the start of its third sweep.
@@ -101,13 +133,10 @@ fn moved(cents_an_hour: F64, at: Moment) -> F64 {
 
 // Such a grand, with one string struck again 58 minutes after that sweep began.
 pub fn moving_grand(cents_an_hour: F64, struck_again: Str, slip: F64 = 0.0) -> List<Track> {
-  var piano = List<Track>()
-  for index, string in strings(grand) {
-    var strikes =
-      [0, 1, 2].map(day => morning(day) + 10s * index).map(at => (at, moved(cents_an_hour, at)))
-    again = morning(2) + 58m
-    if "{string}" == struck_again { strikes.push((again, moved(cents_an_hour, again) - slip)) }
-    piano.push(track(string, strikes))
+  var piano = swept_grand(3, turn => moved(cents_an_hour, turn.at))
+  if edit piano.first_where(one => "{one.string}" == struck_again) is some(late) {
+    at = morning(2) + 58m
+    late.add_strike(at, typical_tone(late.string.note, moved(cents_an_hour, at) - slip))
   }
 
   piano
