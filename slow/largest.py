@@ -10,9 +10,8 @@ from concurrent.futures import ThreadPoolExecutor
 from pathlib import Path
 
 sys.path.insert(0, str(Path(__file__).resolve().parent.parent / "test"))
-from factory import Client, partials, running_server, stiffness_of, string_name, tuned_cents
-
-STRINGS = [(note, position) for note in range(12, 120) for position in range(1, 5)]
+from harness import Client, running_server
+from workshop import LARGEST, partials, stiffness_of, string_name, tuned_cents
 
 
 def fill(string):
@@ -52,7 +51,7 @@ with running_server() as server, ThreadPoolExecutor(32) as pool:
     client = Client()
     assert client.send("PIANO large C0-B8:4") == "OK strings=432"
     assert client.send("PIANO other C0-B8:4") == "OK strings=432"
-    timed("172,800 strikes", lambda: list(pool.map(fill, STRINGS)))
+    timed("172,800 strikes", lambda: list(pool.map(fill, LARGEST)))
 
     # Peaks that crowd around the low partials make the most proposals for the fit to try.
     crowded = [hz + step / 1000 for hz in partials(21, 0, 0.0003, 10)[2:] for step in range(8)]
@@ -72,7 +71,7 @@ with running_server() as server, ThreadPoolExecutor(32) as pool:
 
     assert timed("WITHDRAW", lambda: client.withdraw("large", "C0.1", 0)) == "OK"
     beats = client.listing("BEATS large")
-    timed("172,368 withdrawals", lambda: list(pool.map(withdraw_all, STRINGS)))
+    timed("172,368 withdrawals", lambda: list(pool.map(withdraw_all, LARGEST)))
     assert client.listing("BEATS large") == beats
     assert " unmeasured=0 unjudged=432 " in client.listing("REPORT large")[0]
 
@@ -80,7 +79,7 @@ with running_server() as server, ThreadPoolExecutor(32) as pool:
     assert " unmeasured=432 " in client.listing("REPORT large")[0]
 
     assert client.send("PIANO bad C0-B8:4") == "OK strings=432"
-    list(pool.map(fill_badly, STRINGS))
+    list(pool.map(fill_badly, LARGEST))
     start = time.monotonic()
     work = timed("WORK, badly tuned", lambda: client.listing("WORK bad"))
     assert time.monotonic() - start < 5 and len(work) > 432

@@ -1,81 +1,10 @@
 #!/usr/bin/env python3
 """Runs the built server as a factory would, with whole pianos, noisy rigs and a crash."""
-import math
-import os
 import random
-import socket
-import subprocess
 from concurrent.futures import ThreadPoolExecutor
-from contextlib import contextmanager
-from datetime import datetime, timedelta
 
-TOKEN = "a-token-for-the-tests"
-PORT = int(os.environ["PORT"])
-LETTERS = "C C# D D# E F F# G G# A A# B".split()
-
-
-@contextmanager
-def running_server():
-    server = subprocess.Popen(
-        [os.environ["PROGRAM"], "--listen", f"127.0.0.1:{PORT}"],
-        env={**os.environ, "TOKENS": f"rig:{TOKEN}", "DATA": "data"},
-        stdout=subprocess.PIPE,
-    )
-    try:
-        assert server.stdout.readline().startswith(b"listening")
-        yield server
-    finally:
-        server.kill()
-        server.wait()
-
-
-class Client:
-    def __init__(self):
-        self.socket = socket.create_connection(("127.0.0.1", PORT), timeout=120)
-        self.replies = self.socket.makefile()
-        assert self.send(f"AUTH {TOKEN}") == "OK"
-
-    def send(self, request):
-        self.socket.sendall(f"{request}\n".encode())
-        return self.replies.readline().rstrip()
-
-    def listing(self, request):
-        count = int(self.send(request).removeprefix("OK lines="))
-        return [self.replies.readline().rstrip() for _ in range(count)]
-
-    def strike(self, serial, string, days, peaks):
-        words = " ".join(f"{hz:.4f}" for hz in peaks)
-        return self.send(f"STRIKE {serial} {string} {time_after(days)} {words}")
-
-    def withdraw(self, serial, string, days):
-        return self.send(f"WITHDRAW {serial} {string} {time_after(days)}")
-
-
-def time_after(days):
-    return (datetime(2020, 1, 1, 23, 45) + timedelta(days=days)).isoformat() + "Z"
-
-
-def string_name(note, position):
-    return f"{LETTERS[note % 12]}{note // 12 - 1}.{position}"
-
-
-def positions(note):
-    return range(1, 2 + (note > 28) + (note > 46))
-
-
-def partials(note, cents, stiffness, count):
-    first = 440 * 2 ** ((note - 69) / 12 + cents / 1200)
-    numbers = range(1, count + 1)
-    return [n * first * math.sqrt((1 + stiffness * n * n) / (1 + stiffness)) for n in numbers]
-
-
-def stiffness_of(note):
-    return math.exp(0.0926 * note - 13.64) + math.exp(-0.0847 * note - 6.5)
-
-
-def tuned_cents(note):
-    """A smooth stretch, as an electronic tuner gives, from 12 cents flat at A0 to 36 sharp at C8."""
-    return math.exp(0.09 * (note - 69)) + 0.08 * (note - 69) - 7 * math.exp((21 - note) / 9)
+from harness import Client, running_server, time_after
+from workshop import GRAND, partials, stiffness_of, string_name, tuned_cents
 
 
 def noisy_peaks(note, cents, rng):
@@ -92,12 +21,11 @@ def sweep_grand(serial, loose):
     rig, rng = Client(), random.Random(serial)
     assert rig.send(f"PIANO {serial} A0-E1:1 F1-A#2:2 B2-C8:3") == "OK strings=230"
     for day, weather in enumerate([0, -9, -7, -14]):
-        for note in range(21, 109):
-            for position in positions(note):
-                string = string_name(note, position)
-                cents = tuned_cents(note) + weather - (1.2 * day if string in loose else 0)
-                reply = rig.strike(serial, string, day + note / 4000, noisy_peaks(note, cents, rng))
-                assert reply.startswith("OK usable"), (serial, string, reply)
+        for note, position in GRAND:
+            string = string_name(note, position)
+            cents = tuned_cents(note) + weather - (1.2 * day if string in loose else 0)
+            reply = rig.strike(serial, string, day + note / 4000, noisy_peaks(note, cents, rng))
+            assert reply.startswith("OK usable"), (serial, string, reply)
 
 
 def sweep_falling_grand(serial):
@@ -111,9 +39,8 @@ def sweep_falling_grand(serial):
         reply = rig.strike(serial, string_name(note, position), day + seconds / 86_400, peaks)
         assert reply.startswith("OK usable"), reply
 
-    strings = [(note, position) for note in range(21, 109) for position in positions(note)]
     for day in range(3):
-        for index, (note, position) in enumerate(strings):
+        for index, (note, position) in enumerate(GRAND):
             strike(note, position, day, 10 * index)
     assert rig.listing(f"REPORT {serial}")[0].startswith("verdict passed")
 
@@ -136,7 +63,7 @@ def strike_to_the_limit(serial):
 
 def main():
     pianos = {"sound": [], "loose": ["A0.1", "F#3.2", "C8.3"], "unison": ["D5.1", "D5.2", "D5.3"]}
-    pianos["patch"] = [string_name(note, at) for note in range(84, 90) for at in positions(note)]
+    pianos["patch"] = [string_name(note, at) for note, at in GRAND if 84 <= note < 90]
     with running_server(), ThreadPoolExecutor() as pool:
         list(pool.map(sweep_grand, pianos.keys(), pianos.values()))
         sweep_falling_grand("falling")
@@ -156,9 +83,9 @@ def main():
             assert [line.split()[1] for line in report if line.startswith("slipping")] == loose
 
         history = Client().listing("HISTORY settling A0.1")
-        gains = [line.split()[7:-1] for line in history]
-        fall = ["fell=0.10", "days=1.0"]
-        assert gains == [[] if day in (0, 100, 300) else fall for day in range(400)], gains
+        falls = [line.split()[7:-1] for line in history]
+        daily = ["fell=0.10", "days=1.0"]
+        assert falls == [[] if day in (0, 100, 300) else daily for day in range(400)], falls
 
         verdicts = pool.map(lambda _: Client().listing("REPORT sound")[0], range(100))
         assert all(verdict.startswith("verdict passed") for verdict in verdicts)

@@ -5,9 +5,8 @@ import math
 import random
 import time
 
-from factory import Client, partials, running_server, string_name
-
-STRINGS = [(note, position) for note in range(12, 120) for position in range(1, 5)]
+from harness import Client, running_server
+from workshop import LARGEST, partials, string_name
 
 # README.md's table: a name, semitones, partials, the lower notes, and a tolerance in hundredths.
 KINDS = [
@@ -26,7 +25,7 @@ def strike_all(client, serial, tone_of):
     """Strikes every string at one moment, and returns the pitch and stiffness that each was given."""
     assert client.send(f"PIANO {serial} C0-B8:4") == "OK strings=432"
     tones = {}
-    for note, position in STRINGS:
+    for note, position in LARGEST:
         peaks = [hz for hz in partials(note, *tone_of(note, position), 16) if hz <= 100_000]
         reply = client.strike(serial, string_name(note, position), 0, peaks)
         assert reply.startswith("OK usable"), (serial, note, position, reply)
