@@ -1,4 +1,5 @@
 import random
+import ./series { register_of }
 import ./workshop
 
 type Key = Int where 21 <= it <= 108
