@@ -5,13 +5,12 @@
 // that was struck.
 import ./keyboard { Note }
 import ./overtones { Tone, cents_between }
-import ./series { Curve, Partial, Series, fullest }
+import ./phantoms
+import ./series { Curve, Series, fullest }
 
 const max_steps_to_source = 3
 
-const close_cents = 0.5    // Most of a string's own partials are this near its curve.
-const rival_cents = 1.0    // A second string's partials are further from it than this.
-const phantom_cents = 1.0  // A phantom is this near the sum of two partials.
+const rival_cents = 1.0  // A second string's partials are further from it than this.
 const quarter_tone = 50.0
 
 const hum_bases: List<F64> = [50.0, 60.0, 100.0, 120.0]  // Transformers hum at twice the mains.
@@ -35,7 +34,7 @@ pub fn measure(note: Note, peaks: [Hertz]) -> Measurement? {
   // A series that mixes partials with phantoms can stand between the fullest and the string's own.
   var winner = try fullest(fits.filter(fit => fit.has_enough()))
   for _ in 0..max_steps_to_source {
-    winner = fullest(fits.filter(fit => is_phantom_of(winner, fit))) else break
+    winner = fullest(fits.filter(fit => phantoms.is_source_of(fit, winner))) else break
   }
 
   // If the string's own series is too short, or strays crowd it out, no other may take its place.
@@ -92,47 +91,6 @@ fn is_distortion(fit: Series) -> Bool {
     and are_within(offsets_from(fit, fit.curve.first_hz), least_treble_stretch_cents)
 }
 
-// A string also sounds at the sums of its partials. Those phantoms make a limper series that shares
-// its lowest partials, and can be the fuller of the two.
-fn is_phantom_of(fit: Series, source: Series) -> Bool {
-  // A few of this series' own partials can look stiffer than the whole, by the rig's errors.
-  is_part = source.partials.all(partial => fit.partials.has(partial))
-  if is_part and not source.has_enough() { return false }
-
-  // A series that bends to reach a stray looks stiffer too, but it passes few of its peaks closely.
-  close = source.partials.count(partial => source.curve.cents_from(partial) <= close_cents)
-  if 2 * close <= source.partials.size { return false }
-
-  // Phantoms branch off from their source, which a flatter string of the same key doesn't.
-  lowest = fit.partials[0]
-  if not source.partials.has(lowest) and not has_phantom(source, lowest) { return false }
-
-  tolerance = fit.register().tolerance_cents
-  apart = fit.partials.filter(partial => source.curve.cents_from(partial) > tolerance)
-  phantoms = apart.count(partial => has_phantom(source, partial))
-  phantoms >= 2 and 2 * phantoms > apart.size
-}
-
-// Whether a peak is the sum of two partials whose numbers add up to its own, or is that multiple of
-// the first.
-fn has_phantom(fit: Series, peak: Partial) -> Bool {
-  // One stray can make a short series, so that only answers for the sums of what was heard.
-  is_full = fit.has_enough()
-  var sums = fit.partials.filter_map(partial => {
-    number = peak.number - partial.number
-    is_known = if is_full {
-      1 <= number <= fit.last_number()
-    } else {
-      fit.partials.any(other => other.number == number)
-    }
-
-    if is_known { partial.hz + fit.heard_or_predicted_hz(number) } else { none }
-  })
-
-  if is_full and peak.number > 1 { sums.push(fit.heard_or_predicted_hz(1) * F64(peak.number)) }
-  sums.any(hz => cents_between(hz, peak.hz).abs() <= phantom_cents)
-}
-
 // Whether the other is a second string, which could as well be the one that was struck.
 fn is_rivaled_by(fit: Series, other: Series) -> Bool {
   rest = Series {
@@ -141,7 +99,7 @@ fn is_rivaled_by(fit: Series, other: Series) -> Bool {
   }
 
   apart = rest.low_partials().count(partial => fit.curve.cents_from(partial) > rival_cents)
-  if apart < fit.register().needed or is_phantom_of(other, fit) { return false }
+  if apart < fit.register().needed or phantoms.is_source_of(fit, other) { return false }
 
   // Of two different keys, the winner has to be both the nearer to the note and the fuller. Of two
   // strings of one key, it has to be twice as full.
@@ -160,17 +118,7 @@ fn stands_out(fit: Series, peaks: [Hertz]) -> Bool {
 
   low = fit.low_partials()
   among = peaks.filter(hz => low[0].hz <= hz <= low[low.size - 1].hz)
-  phantoms = among.count(hz => has_clear_phantom(fit, hz))
-  low.size > among.size - low.size - phantoms
-}
-
-fn has_clear_phantom(fit: Series, hz: F64) -> Bool {
-  register = fit.register()
-  readings = List.filled_by(register.window, index => Partial { number: index + 1, hz })
-  readings.all(
-    peak => cents_between(fit.heard_or_predicted_hz(peak.number), hz).abs()
-      > register.tolerance_cents
-  ) and readings.any(peak => has_phantom(fit, peak))
+  low.size > among.size - low.size - phantoms.count_among(fit, among)
 }
 
 // Every second partial of the key an octave below looks just like this note's series, and so does
