@@ -1,4 +1,5 @@
 import random
+import ./overtones { cents_between }
 import ./series { register_of }
 import ./workshop
 

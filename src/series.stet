@@ -3,8 +3,7 @@
 //
 // A rig doesn't say which peak is which partial. Some partials are missing, and some peaks are
 // strays, which would drag a plain least-squares fit. So each pair of peaks that could be two low
-// partials proposes a curve, which is grown into a series. Peaks are always in ascending order
-// here.
+// partials proposes a curve, which is grown into a series. The peaks have to be in ascending order.
 import ./fitting { Hertz }
 import ./keyboard { Note }
 import ./lines { Line, Point }
