@@ -2,7 +2,7 @@
 // piano did, so it blames nothing.
 import ./drift
 import ./keyboard { Serial, StringId }
-import ./overtones { Cents, Pitch }
+import ./overtones { Cents }
 import ./state { Retunings, State, Strike }
 
 // How far the string fell since its strike at `from`. It's negative if the pitch rose.
@@ -87,18 +87,14 @@ spec fn is_undisturbed(
 }
 
 fn fall_to(at: Moment, strike: Strike, strikes: [(Moment, Strike)], retunings: Retunings) -> Fall? {
-  pitch = try pitch_of(strike)
+  tone = try strike.tone()
   (from, start) = try strikes.last_where(
-    ((time, earlier)) => at - time >= drift.min_span and pitch_of(earlier) is not none
+    ((time, earlier)) => at - time >= drift.min_span and earlier.tone() is not none
   )
 
   // Any older strike is across that retuning too, so there's nothing else to measure from.
   if may_be_retuned(retunings, from, at) { return none }
-  Fall { from, cents: (try pitch_of(start)) - pitch }
-}
-
-fn pitch_of(strike: Strike) -> Pitch? {
-  if strike.is_withdrawn { none } else { strike.measurement?.tone.pitch }
+  Fall { from, cents: (try start.tone()).pitch - tone.pitch }
 }
 
 // A strike at the very time of a retuning counts as before it.

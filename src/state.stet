@@ -3,6 +3,7 @@ import server/saved_state
 import server/store
 import ./fitting { Hertz, Measurement }
 import ./keyboard { Scope, Serial, StringId }
+import ./overtones { Tone }
 import ./rejection { Rejection }
 import ./tracks { Reading, Track }
 
@@ -15,6 +16,11 @@ pub data Strike {
   peaks: List<Hertz>,
   measurement: Measurement?,  // This is none if the strike was unusable.
   is_withdrawn: Bool = false,
+}
+
+// What a strike says of its string, which is nothing if it's unusable or withdrawn.
+pub fn Strike.tone(self) -> Tone? {
+  if @is_withdrawn { none } else { @measurement?.tone }
 }
 
 // A string's latest retuning, and which of its retunings were kept. Earlier versions kept only the
@@ -135,9 +141,12 @@ pub fn State.add_strike(
   claim identical(self, State { ..old self, strikes: @strikes })
 
   @check_listed(serial, string)
+
+  // A repeat is looked for first, so that it gets its reply even if the clock has been put back.
   stored = @strikes.get((serial, string, at))
   if stored is some(recorded) and recorded.peaks == strike.peaks { return recorded }
 
+  // Any other strike that's dated ahead is refused for that, whether or not it conflicts too.
   check_not_future(at, now)
   if stored is not none { fail Rejection.conflict }
   if @strikes.count_under((serial, string)) >= max_strikes_per_string {
@@ -321,6 +330,24 @@ pub spec fn State.is_newest_strike(self, serial: Serial, string: StringId, at: M
   }
 }
 
+// These are all of the string's strikes and no others, oldest first.
+pub spec fn State.are_stored_strikes(
+  self,
+  serial: Serial,
+  string: StringId,
+  strikes: [(Moment, Strike)],
+) -> Bool {
+  (every (at, strike) in strikes { identical(@strike_at(serial, string, at), some(strike)) })
+    and (every j in 0..strikes.size {
+      every i in 0..j { strikes[i].0 < strikes[j].0 }
+    })
+    and every at: Moment {
+      if @strike_at(serial, string, at) is not none {
+        any (time, _) in strikes { time == at }
+      }
+    }
+}
+
 // The track has all of its own string's readings and no others, and its latest is the newest
 // strike.
 pub spec fn State.is_stored_track(self, serial: Serial, track: Track) -> Bool {
@@ -356,54 +383,36 @@ fn State.track_of(self, serial: Serial, string: StringId) -> Track {
   claim result.string == string and @is_stored_track(serial, result)
 
   var track = Track(string, @retunings.get((serial, string))?.at)
-  rows = @strikes.all().under((serial, string)).to_list()
-  prove every (key, strike) in rows {
-    key.0 == serial and key.1 == string and identical(@strikes.row(key), some(strike))
-  }
-
-  prove every j in 0..rows.size {
-    every i in 0..j { rows[i].0.2 < rows[j].0.2 }
-  }
-
-  prove every at: Moment {
-    if @strikes.row((serial, string, at)) is not none {
-      any (key, _) in rows { key.2 == at }
-    }
-  }
-
-  for done, (key, strike) in rows {
+  strikes = @read_strikes(serial, string)
+  for done, (at, strike) in strikes {
     invariant track.string == string and track.retuned_at == @retuned_at(serial, string)
     invariant every reading in track.readings { @reading_at(serial, string, reading.at) == reading }
     invariant every i in 0..done {
-      if @reading_at(serial, string, rows[i].0.2) is some(reading) { track.readings.has(reading) }
+      if @reading_at(serial, string, strikes[i].0) is some(reading) { track.readings.has(reading) }
     }
 
     invariant track.latest
-      == if done == 0 { none } else { @reading_at(serial, string, rows[done - 1].0.2) }
+      == if done == 0 { none } else { @reading_at(serial, string, strikes[done - 1].0) }
 
-    // A withdrawn strike gives no reading. It's never the newest, so it leaves no other trace.
-    track.add_strike(key.2, if strike.is_withdrawn { none } else { strike.measurement?.tone })
+    // A withdrawn strike is never the newest, so passing it as unusable leaves no trace.
+    track.add_strike(at, strike.tone())
   }
 
   track
 }
 
-// Returns every strike of a string, oldest first.
+// Returns every strike of a listed string, oldest first.
 pub fn State.strikes_of(self, serial: Serial, string: StringId) -> List<(Moment, Strike)> {
   claim fails == not @is_listed(serial, string)
-  claim if succeeds {
-    (every (at, strike) in result { identical(@strike_at(serial, string, at), some(strike)) })
-      and (every j in 0..result.size {
-        every i in 0..j { result[i].0 < result[j].0 }
-      })
-      and every at: Moment {
-        if @strike_at(serial, string, at) is not none {
-          any (time, _) in result { time == at }
-        }
-      }
-  }
+  claim if succeeds { @are_stored_strikes(serial, string, result) }
 
   @check_listed(serial, string)
+  @read_strikes(serial, string)
+}
+
+fn State.read_strikes(self, serial: Serial, string: StringId) -> List<(Moment, Strike)> {
+  claim @are_stored_strikes(serial, string, result)
+
   rows = @strikes.all().under((serial, string)).to_list()
   prove every (key, strike) in rows {
     key.0 == serial and key.1 == string and identical(@strikes.row(key), some(strike))
@@ -419,7 +428,18 @@ pub fn State.strikes_of(self, serial: Serial, string: StringId) -> List<(Moment,
     }
   }
 
-  rows.map(((key, strike)) => (key.2, strike))
+  // `map` would copy every strike's peaks, which a report has no use for.
+  var strikes = List<(Moment, Strike)>()
+  strikes.reserve(rows.size)
+  spec read = rows
+  for done, (key, strike) in take rows {
+    invariant strikes.size == done
+    invariant every i in 0..done { identical(strikes[i], (read[i].0.2, read[i].1)) }
+
+    strikes.push((key.2, strike))
+  }
+
+  strikes
 }
 
 pub fn State.retunings_of(self, serial: Serial, string: StringId) -> Retunings {
