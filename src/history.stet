@@ -3,7 +3,7 @@
 import ./drift
 import ./keyboard { Serial, StringId }
 import ./overtones { Cents }
-import ./state { Retunings, State, Strike }
+import ./state { KnownRetunings, State, Strike }
 
 // How far the string fell since its strike at `from`. It's negative if the pitch rose.
 pub data Fall { from: Moment, cents: Cents }
@@ -86,7 +86,12 @@ spec fn is_undisturbed(
   }
 }
 
-fn fall_to(at: Moment, strike: Strike, strikes: [(Moment, Strike)], retunings: Retunings) -> Fall? {
+fn fall_to(
+  at: Moment,
+  strike: Strike,
+  strikes: [(Moment, Strike)],
+  retunings: KnownRetunings,
+) -> Fall? {
   tone = try strike.tone()
   (from, start) = try strikes.last_where(
     ((time, earlier)) => at - time >= drift.min_span and earlier.tone() is not none
@@ -98,7 +103,7 @@ fn fall_to(at: Moment, strike: Strike, strikes: [(Moment, Strike)], retunings: R
 }
 
 // A strike at the very time of a retuning counts as before it.
-fn may_be_retuned(retunings: Retunings, from: Moment, to: Moment) -> Bool {
+fn may_be_retuned(retunings: KnownRetunings, from: Moment, to: Moment) -> Bool {
   retunings.times.any(time => from <= time < to)
     or (retunings.forgotten_until is some(time) and from <= time)
 }

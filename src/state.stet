@@ -23,11 +23,16 @@ pub fn Strike.tone(self) -> Tone? {
   if @is_withdrawn { none } else { @measurement?.tone }
 }
 
-// A string's latest retuning, and which of its retunings were kept. Earlier versions kept only the
-// latest, so their rows get that default.
+// Retunings are stored in two tables. `retunings` has each string's latest, which is all that a
+// track needs, and all that earlier releases kept. `retuning_times` was added for histories, which
+// need every one. It lacks those that the earlier releases forgot, so each row of `retunings` says
+// how far back it's complete. `KnownRetunings` is what the two say together, and isn't stored.
 data Retuning { at: Moment, kept: Kept = :latest }
 
-type Kept = latest | all_after(Moment) | all
+type Kept =
+  | latest             // An earlier release wrote this row, and kept no other retuning.
+  | all_after(Moment)  // The row has replaced such a one, which had that time.
+  | all
 
 fn Retuning.forgotten_until(self) -> Moment? {
   match @kept {
@@ -37,8 +42,8 @@ fn Retuning.forgotten_until(self) -> Moment? {
   }
 }
 
-// All that's known of when a string was retuned. Up to `forgotten_until`, it could be any time.
-pub data Retunings { times: List<Moment>, forgotten_until: Moment? }
+// Up to `forgotten_until`, the string could have been retuned at any time.
+pub data KnownRetunings { times: List<Moment>, forgotten_until: Moment? }
 
 // The tables grow for as long as the factory makes pianos, so they're on disk.
 pub type State {
@@ -211,32 +216,13 @@ pub fn State.retune(edit self, serial: Serial, scope: Scope, at: Moment, now: Mo
         every string in named { piano.strings.has(string) }
       })
 
-  // Each string that it names gets the later of its two times, and no other string's time changes.
-  claim every piano: Serial {
-    every string: StringId {
-      was = (old self).retuned_at(piano, string)
-      is_retuned = succeeds
-        and piano == serial
-        and @is_listed(serial, string)
-        and if scope is :strings(named) { named.has(string) }
-      @retuned_at(piano, string) == if is_retuned { later_of(was, at) } else { was }
-    }
+  // It retunes just the strings that it names, or none if it fails.
+  spec named_strings = match scope {
+    :whole_piano => (old @pianos).row(serial)?.strings else []
+    :strings(named) => named
   }
 
-  // The time is kept for each of those strings too, and so are all that were kept before.
-  claim every piano: Serial {
-    every string: StringId {
-      is_retuned = succeeds
-        and piano == serial
-        and @is_listed(serial, string)
-        and if scope is :strings(named) { named.has(string) }
-      every time: Moment {
-        @may_be_retuned_at(piano, string, time)
-          == ((old self).may_be_retuned_at(piano, string, time) or (is_retuned and time == at))
-      }
-    }
-  }
-
+  claim @has_retuned(old self, serial, if succeeds { named_strings } else { [] }, at)
   claim every key: (Serial, StringId, Moment) {
     if (old @retuning_times).row(key) is not none { @retuning_times.row(key) is not none }
   }
@@ -256,23 +242,7 @@ pub fn State.retune(edit self, serial: Serial, scope: Scope, at: Moment, now: Mo
 
   if not retuned.all(string => listed.has(string)) { fail Rejection.unlisted_string }
   for done, string in retuned {
-    invariant every piano: Serial {
-      every other: StringId {
-        was = (old self).retuned_at(piano, other)
-        is_retuned = piano == serial and retuned[..done].has(other)
-        @retuned_at(piano, other) == if is_retuned { later_of(was, at) } else { was }
-      }
-    }
-
-    invariant every piano: Serial {
-      every other: StringId {
-        is_retuned = piano == serial and retuned[..done].has(other)
-        every time: Moment {
-          @may_be_retuned_at(piano, other, time)
-            == ((old self).may_be_retuned_at(piano, other, time) or (is_retuned and time == at))
-        }
-      }
-    }
+    invariant @has_retuned(old self, serial, retuned[..done], at)
 
     @record_retuning(serial, string, at)
   }
@@ -287,6 +257,28 @@ fn State.record_retuning(edit self, serial: Serial, string: StringId, at: Moment
   if latest is some(recorded) and recorded.at >= at { return }
   kept: Kept = if latest?.forgotten_until() is some(time) { :all_after(time) } else { :all }
   @retunings.put((serial, string), Retuning { at, kept })
+}
+
+// Since `before`, each of those strings has got the later of its two times, and has had `at` added
+// to its retunings. No other string's retunings have changed, and none has been forgotten.
+spec fn State.has_retuned(
+  self,
+  before: State,
+  serial: Serial,
+  strings: [StringId],
+  at: Moment,
+) -> Bool {
+  every piano: Serial {
+    every string: StringId {
+      is_retuned = piano == serial and strings.has(string)
+      was = before.retuned_at(piano, string)
+      @retuned_at(piano, string) == (if is_retuned { later_of(was, at) } else { was })
+        and every time: Moment {
+          @may_be_retuned_at(piano, string, time)
+            == (before.may_be_retuned_at(piano, string, time) or (is_retuned and time == at))
+        }
+    }
+  }
 }
 
 spec fn later_of(recorded: Moment?, at: Moment) -> Moment? { max(recorded else at, at) }
@@ -442,13 +434,13 @@ fn State.read_strikes(self, serial: Serial, string: StringId) -> List<(Moment, S
   strikes
 }
 
-pub fn State.retunings_of(self, serial: Serial, string: StringId) -> Retunings {
+pub fn State.retunings_of(self, serial: Serial, string: StringId) -> KnownRetunings {
   claim every at: Moment {
     @may_be_retuned_at(serial, string, at)
       == (result.times.has(at) or (result.forgotten_until is some(time) and at <= time))
   }
 
-  Retunings {
+  KnownRetunings {
     times: @retuning_times.all().under((serial, string)).keys().map(key => key.2),
     forgotten_until: @retunings.get((serial, string))?.forgotten_until(),
   }

@@ -69,7 +69,7 @@ test "every retuning of a string is kept once, in any order of arrival" (hours: 
   state.retune("p10", :whole_piano, hour(8), hour(9))
   for at in hours { state.retune("p1", :strings([a4]), hour(at), hour(9)) }
   times = Set.of(hours).keys().sorted().map(at => hour(at))
-  expect state.retunings_of("p1", a4) == Retunings { times, forgotten_until: none }
+  expect state.retunings_of("p1", a4) == KnownRetunings { times, forgotten_until: none }
 }
 
 test "what an earlier version forgot stays forgotten, and no more than that" (hours: List<Hour>) {
