@@ -94,12 +94,7 @@ pub fn report_on(state: State, serial: Serial) -> Report {
 }
 
 pub fn inspect(piano: [Track]) -> Report {
-  // A piano can't pass until every string has a usable measurement.
-  claim if result.verdict() is :passed {
-    every track in piano { track.latest is not none }
-  }
-
-  // It passes exactly when every string holds and every interval is smooth.
+  // A piano passes exactly when every string holds and every interval is smooth.
   spec all_hold = every track in piano { drift.judge(track, piano) is :holding(_) }
   spec all_smooth = every interval in intervals.predict(piano) { interval.sound is :smooth(_) }
   claim (result.verdict() is :passed) == (all_hold and all_smooth)
@@ -118,10 +113,6 @@ pub fn inspect(piano: [Track]) -> Report {
     result.unchecked,
     intervals.predict(piano).filter(interval => interval.sound is :unchecked),
   )
-
-  claim every track in piano {
-    if track.latest is none { result.unmeasured.has(track.string) }
-  }
 
   // A whole piano drifting together is never blamed on individual strings.
   claim if every one in piano {

@@ -36,28 +36,24 @@ pub spec fn covers(interval: Interval, kind: Kind, low: Track, high: Track) -> B
     }
 }
 
-// A rough interval shows the beat of two of its own strings, and that beat is too wide.
+// A rough interval shows a beat of its own that's too wide. Each of an interval's pairs is a beat
+// of its own too, and its sound heeds them all.
 pub spec fn is_founded(interval: Interval, piano: [Track]) -> Bool {
-  if interval.sound is :rough(beat) {
-    is_too_wide(interval.kind, beat) and any low in piano {
-      any high in piano {
-        is_pair(interval.kind, low, high)
-          and low.string.note == interval.lower
-          and identical(beat_between(interval.kind, low, high), some(beat))
-      }
+  (if interval.sound is :rough(beat) {
+    is_too_wide(interval.kind, beat) and is_own_beat(interval, beat, piano)
+  })
+    and every pair in interval.pairs {
+      heeds(interval.sound, interval.kind, some(pair)) and is_own_beat(interval, pair, piano)
     }
-  }
 }
 
-// Each of the interval's pairs is the beat of two of its own strings, and its sound heeds them all.
-pub spec fn has_own_pairs(interval: Interval, piano: [Track]) -> Bool {
-  every pair in interval.pairs {
-    heeds(interval.sound, interval.kind, some(pair)) and any low in piano {
-      any high in piano {
-        is_pair(interval.kind, low, high)
-          and low.string.note == interval.lower
-          and identical(beat_between(interval.kind, low, high), some(pair))
-      }
+// It's the beat of two of the interval's strings.
+spec fn is_own_beat(interval: Interval, beat: Beat, piano: [Track]) -> Bool {
+  any low in piano {
+    any high in piano {
+      is_pair(interval.kind, low, high)
+        and low.string.note == interval.lower
+        and identical(beat_between(interval.kind, low, high), some(beat))
     }
   }
 }

@@ -51,7 +51,6 @@ pub fn predict(piano: [Track]) -> List<Interval> {
   }
 
   claim every interval in result { is_founded(interval, piano) }
-  claim every interval in result { has_own_pairs(interval, piano) }
 
   notes = piano.group_by(track => track.string.note)
   prove is_grouped(notes, piano)
@@ -59,7 +58,6 @@ pub fn predict(piano: [Track]) -> List<Interval> {
   var intervals = List<Interval>()
   for lower, lower_tracks in notes {
     invariant every interval in intervals { is_founded(interval, piano) }
-    invariant every interval in intervals { has_own_pairs(interval, piano) }
     invariant every kind: Kind {
       every low in piano {
         _rest.has(low.string.note) or covers_all_above(intervals, kind, low, piano)
@@ -69,7 +67,6 @@ pub fn predict(piano: [Track]) -> List<Interval> {
     spec earlier = intervals
     for done, kind in Kind.all {
       invariant every interval in intervals { is_founded(interval, piano) }
-      invariant every interval in intervals { has_own_pairs(interval, piano) }
       invariant earlier.is_prefix_of(intervals)
       invariant every i in 0..done {
         every low in lower_tracks { covers_all_above(intervals, Kind.all[i], low, piano) }
@@ -85,7 +82,6 @@ pub fn predict(piano: [Track]) -> List<Interval> {
       pairs = beats.filter_map(beat => beat)
       interval = Interval { kind, lower, upper, sound: judge(kind, beats), pairs }
       prove is_founded(interval, piano)
-      prove has_own_pairs(interval, piano)
       prove every low in lower_tracks {
         every high in piano {
           if is_pair(kind, low, high) { covers(interval, kind, low, high) }

@@ -95,9 +95,8 @@ fn respond(request: Request) -> Text {
       and time == at
   }
 
-  // No write is skipped.
+  // No write is skipped. The claim on a strike's reply, below, says that of a strike.
   claim if succeeds and request is :piano(..) { State.add_piano returned _ }
-  claim if succeeds and request is :strike(..) { State.add_strike returned _ }
   claim if succeeds and request is :withdraw(..) { State.withdraw returned _ }
   claim if succeeds and request is :retune(..) { State.retune returned _ }
 
