@@ -276,6 +276,8 @@ fn State.track_of(self, serial: Serial, string: StringId) -> Track {
   strikes = @read_strikes(serial, string)
   for done, (at, strike) in strikes {
     invariant track.string == string and track.retuned_at == @retuned_at(serial, string)
+
+    // The track has no other readings than the stored ones, and all of those so far.
     invariant every reading in track.readings { @reading_at(serial, string, reading.at) == reading }
     invariant every i in 0..done {
       if @reading_at(serial, string, strikes[i].0) is some(reading) { track.readings.has(reading) }

@@ -46,6 +46,7 @@ proof fn only_pairs_need_moves(
     }
   }
 
+  // Without a pair, fewer moves would meet the goals, which the last `require` rules out.
   prove has_a_pair(predicted, string) or meets_goals(predicted, stuck, fewer)
 }
 
