@@ -273,21 +273,21 @@ fn State.track_of(self, serial: Serial, string: StringId) -> Track {
   claim result.string == string and @is_stored_track(serial, result)
 
   var track = Track(string, @retunings.get((serial, string))?.at)
-  strikes = @read_strikes(serial, string)
-  for done, (at, strike) in strikes {
+  rows = @rows_of(serial, string)
+  for done, (key, strike) in rows {
     invariant track.string == string and track.retuned_at == @retuned_at(serial, string)
 
     // The track has no other readings than the stored ones, and all of those so far.
     invariant every reading in track.readings { @reading_at(serial, string, reading.at) == reading }
     invariant every i in 0..done {
-      if @reading_at(serial, string, strikes[i].0) is some(reading) { track.readings.has(reading) }
+      if @reading_at(serial, string, rows[i].0.2) is some(reading) { track.readings.has(reading) }
     }
 
     invariant track.latest
-      == if done == 0 { none } else { @reading_at(serial, string, strikes[done - 1].0) }
+      == if done == 0 { none } else { @reading_at(serial, string, rows[done - 1].0.2) }
 
     // A withdrawn strike is never the newest, so passing it as unusable leaves no trace.
-    track.add_strike(at, strike.tone())
+    track.add_strike(key.2, strike.tone())
   }
 
   track
@@ -299,39 +299,30 @@ pub fn State.strikes_of(self, serial: Serial, string: StringId) -> List<(Moment,
   claim if succeeds { @are_stored_strikes(serial, string, result) }
 
   @check_listed(serial, string)
-  @read_strikes(serial, string)
+  @rows_of(serial, string).map(((key, strike)) => (key.2, strike))
 }
 
-fn State.read_strikes(self, serial: Serial, string: StringId) -> List<(Moment, Strike)> {
-  claim @are_stored_strikes(serial, string, result)
-
-  rows = @strikes.all().under((serial, string)).to_list()
-  prove every (key, strike) in rows {
+// Returns a string's rows with their whole keys, which spares a report a second pass over them.
+fn State.rows_of(
+  self,
+  serial: Serial,
+  string: StringId,
+) -> List<((Serial, StringId, Moment), Strike)> {
+  claim every (key, strike) in result {
     key.0 == serial and key.1 == string and identical(@strikes.row(key), some(strike))
   }
 
-  prove every j in 0..rows.size {
-    every i in 0..j { rows[i].0.2 < rows[j].0.2 }
+  claim every j in 0..result.size {
+    every i in 0..j { result[i].0.2 < result[j].0.2 }
   }
 
-  prove every at: Moment {
+  claim every at: Moment {
     if @strikes.row((serial, string, at)) is not none {
-      any (key, _) in rows { key.2 == at }
+      any (key, _) in result { key.2 == at }
     }
   }
 
-  // `map` would copy every strike's peaks, which a report has no use for.
-  var strikes = List<(Moment, Strike)>()
-  strikes.reserve(rows.size)
-  spec read = rows
-  for done, (key, strike) in take rows {
-    invariant strikes.size == done
-    invariant every i in 0..done { identical(strikes[i], (read[i].0.2, read[i].1)) }
-
-    strikes.push((key.2, strike))
-  }
-
-  strikes
+  @strikes.all().under((serial, string)).to_list()
 }
 
 pub fn State.retunings_of(self, serial: Serial, string: StringId) -> KnownRetunings {
